@@ -1,0 +1,99 @@
+// Whether a straight path goes through a solid. This is what decides that a wall was skipped.
+import ./units { Length }
+
+// y points up.
+pub data Point { x: Length, y: Length }
+
+// A wall, a floor or a ledge. Its surface isn't part of its inside, so a path may run along it.
+pub data Solid { left: Length, right: Length, bottom: Length, top: Length }
+  where left < right and bottom < top
+
+// How far along a path something is, from none of the way to all of it.
+pub data Fraction { part: Int, whole: Int } where 0 <= part <= whole and whole > 0
+
+pub fn Solid.contains(self, point: Point) -> Bool {
+  @left < point.x < @right and @bottom < point.y < @top
+}
+
+// Whether the point that's this far along the path is strictly inside the solid.
+pub spec fn is_inside_at(solid: Solid, from: Point, to: Point, along: Fraction) -> Bool {
+  is_between_at(solid.left, solid.right, from.x, to.x, along)
+    and is_between_at(solid.bottom, solid.top, from.y, to.y, along)
+}
+
+// Both sides are multiplied by the fraction's `whole`, so that nothing is rounded.
+spec fn is_between_at(
+  low: Length,
+  high: Length,
+  from: Length,
+  to: Length,
+  along: Fraction,
+) -> Bool {
+  low * along.whole < from * along.whole + (to - from) * along.part < high * along.whole
+}
+
+// Finds a point of the path that's inside the solid, if there's one.
+pub fn Solid.crossing(self, from: Point, to: Point) -> Fraction? {
+  claim if result is some(along) { is_inside_at(self, from, to, along) }
+  claim if result is none {
+    every along: Fraction { not is_inside_at(self, from, to, along) }
+  }
+
+  across = try span_between(@left, @right, from.x, to.x)
+  up = try span_between(@bottom, @top, from.y, to.y)
+  middle_of_both(across, up)
+}
+
+// A path is between two parallel faces from `enter / whole` of the way to `leave / whole` of the
+// way. Those may be before its start or after its end.
+data Span { enter: Int, leave: Int, whole: Int } where whole > 0
+
+spec fn covers(span: Span, along: Fraction) -> Bool {
+  span.enter * along.whole < along.part * span.whole < span.leave * along.whole
+}
+
+fn span_between(low: Length, high: Length, from: Length, to: Length) -> Span? {
+  claim every along: Fraction {
+    is_between_at(low, high, from, to, along) == (result is some(span) and covers(span, along))
+  }
+
+  if max(from, to) <= low or min(from, to) >= high { return none }
+  if from < to {
+    return Span { enter: low - from, leave: high - from, whole: to - from }
+  }
+
+  if from > to {
+    return Span { enter: from - high, leave: from - low, whole: from - to }
+  }
+
+  Span { enter: -1, leave: 2, whole: 1 }
+}
+
+// The middle of the part of the path that's in both spans.
+fn middle_of_both(a: Span, b: Span) -> Fraction? {
+  claim if result is some(along) { covers(a, along) and covers(b, along) }
+  claim if result is none {
+    every along: Fraction { not (covers(a, along) and covers(b, along)) }
+  }
+
+  whole = a.whole * b.whole
+  enter = max(0, max(a.enter * b.whole, b.enter * a.whole))
+  leave = min(whole, min(a.leave * b.whole, b.leave * a.whole))
+  if enter >= leave { return none }
+  Fraction { part: enter + leave, whole: 2 * whole }
+}
+
+// Where a path that crosses the solid first meets its surface, rounded toward the path's start.
+pub fn Solid.contact(self, from: Point, to: Point) -> Point {
+  nearest = Point { x: from.x.clamp(@left, @right), y: from.y.clamp(@bottom, @top) }
+  (dx, dy) = (to.x - from.x, to.y - from.y)
+  (gap_x, gap_y) = ((nearest.x - from.x).abs(), (nearest.y - from.y).abs())
+  if gap_x == 0 and gap_y == 0 { return from }
+
+  // The path meets the solid when it has closed both gaps, so the later one decides.
+  if gap_y == 0 or gap_x * dy.abs() > gap_y * dx.abs() {
+    Point { x: nearest.x, y: from.y + dy * gap_x / dx.abs() }
+  } else {
+    Point { x: from.x + dx * gap_y / dy.abs(), y: nearest.y }
+  }
+}

@@ -1,0 +1,132 @@
+// One update of the game, written the way that most games first write it.
+import ./geometry { Fraction, Point, Solid, is_inside_at }
+import ./units { Length, Speed, Time, meter, meter_per_second, second }
+
+// The Speed that's lost in each tick, which comes to 20 m/s².
+pub const gravity = 2
+pub const jump_speed: Speed = 9 * meter_per_second
+
+// Whatever falls this far has left the game, and stays where it is.
+const bottom_of_world: Length = -4 * meter
+
+// The frame rate at which the designer chose the friction.
+pub const tuned_rate = 60
+
+pub type Percent = Int where 0 <= it <= 100
+
+// `per_update` takes that share of the speed in every update. `by_time` takes it in a sixtieth of
+// a second, and in proportion for a longer or a shorter update.
+pub type Friction = per_update(Percent) | by_time(Percent)
+
+// `end_point` notices a solid only if a move ends inside it, and `swept` looks at the whole move.
+pub type Check = end_point | swept
+
+// A level, and the player's inputs, which are the times at which Jump was pressed.
+pub data Scene {
+  solids: List<Solid>,
+  start: Point,
+  speed: Speed,
+  friction: Friction = :per_update(0),
+  presses: List<Time> = [],
+}
+
+// A solid that a move went through, and how far along the move a point inside it is.
+pub data Skip { solid: Solid, along: Fraction }
+
+// All that the game knows after an update. `skips` is about that update alone.
+pub data State {
+  time: Time = 0,
+  at: Point,
+  speed: Speed,
+  climb: Speed = 0,
+  presses_read: Int = 0,
+  skips: List<Skip> = [],
+}
+
+pub fn Scene.first_state(self) -> State { State { at: @start, speed: @speed } }
+
+// Whether a point is outside every solid, or on a surface.
+pub fn Scene.is_clear(self, point: Point) -> Bool {
+  not @solids.any(solid => solid.contains(point))
+}
+
+// Moves the game on by `length`. It's told nothing about frames or about the machine.
+pub fn Scene.update(self, before: State, length: Time, check: Check) -> State {
+  claim result.time == before.time + length
+
+  // A solid is flagged only if the move really went through it, and always if it did.
+  claim every skip in result.skips {
+    @solids.has(skip.solid) and is_inside_at(skip.solid, before.at, result.at, skip.along)
+  }
+
+  claim every solid in @solids {
+    result.skips.any(skip => skip.solid == solid)
+      or every along: Fraction { not is_inside_at(solid, before.at, result.at, along) }
+  }
+
+  // No move ends inside a solid, so one that's flagged was left again, and not merely entered.
+  claim if @is_clear(before.at) { @is_clear(result.at) }
+  claim if @is_clear(before.at) and check == :swept { result.skips.is_empty() }
+
+  presses_read = @presses.count(press => press <= before.time)
+  speed = @friction.slow(before.speed, length)
+  climb = @next_climb(before, length, is_pressed: presses_read > before.presses_read)
+  forward = if @is_blocked(before.at) { 0 } else { speed }
+  goal = Point { x: before.at.x + forward * length, y: before.at.y + climb * length }
+  at = if before.at.y < bottom_of_world { before.at } else { @move_toward(before.at, goal, check) }
+  State { time: before.time + length, at, speed, climb, presses_read, skips: @skips(before.at, at) }
+}
+
+fn Friction.slow(self, speed: Speed, length: Time) -> Speed {
+  match self {
+    :per_update(share) => speed * (100 - share) / 100
+    :by_time(share) => speed * max(0, 100 * second - share * tuned_rate * length) / (100 * second)
+  }
+}
+
+// The whole update's gravity is applied before the move, which is why a long one loses height.
+fn Scene.next_climb(self, before: State, length: Time, is_pressed: Bool = false) -> Speed {
+  is_standing = @is_standing(before.at)
+  if not is_standing {
+    climb = before.climb - gravity * length
+    return if @is_under_ceiling(before.at) { min(climb, 0) } else { climb }
+  }
+
+  if is_pressed { max(0, jump_speed - gravity * length) } else { 0 }
+}
+
+pub fn Scene.is_standing(self, at: Point) -> Bool {
+  @solids.any(solid => at.y == solid.top and solid.left <= at.x <= solid.right)
+}
+
+fn Scene.is_under_ceiling(self, at: Point) -> Bool {
+  @solids.any(solid => at.y == solid.bottom and solid.left <= at.x <= solid.right)
+}
+
+// The character only ever runs to the right.
+pub fn Scene.is_blocked(self, at: Point) -> Bool {
+  @solids.any(solid => at.x == solid.left and solid.bottom < at.y < solid.top)
+}
+
+fn Check.notices(self, solid: Solid, from: Point, to: Point) -> Bool {
+  match self {
+    :end_point => solid.contains(to)
+    :swept => solid.contains(to) or solid.crossing(from, to) is not none
+  }
+}
+
+// Shortens a move until the check notices nothing in its way.
+fn Scene.move_toward(self, from: Point, goal: Point, check: Check) -> Point {
+  claim result == from or not @solids.any(solid => check.notices(solid, from, result))
+
+  var to = goal
+  while to != from and @solids.first_where(solid => check.notices(solid, from, to)) is some(solid) {
+    to = solid.contact(from, to)
+  }
+
+  to
+}
+
+fn Scene.skips(self, from: Point, to: Point) -> List<Skip> {
+  @solids.filter_map(solid => Skip { solid, along: try solid.crossing(from, to) })
+}

@@ -1,0 +1,53 @@
+// How a machine happens to cut a stretch of time into frames.
+import ./units { Time, millisecond, second }
+
+// Dragging never leaves a frame shorter than this.
+pub const shortest_frame: Time = 4 * millisecond
+
+// In frames a second.
+pub type Rate = Int where 1 <= it <= 1000
+
+// Frame i runs from `boundaries[i]` to `boundaries[i + 1]`.
+pub type Frames { pub readonly boundaries: List<Time> }
+  claim @boundaries.size >= 2 and @boundaries[0] == 0
+  claim every later in 0..@boundaries.size {
+    every earlier in 0..later { @boundaries[earlier] < @boundaries[later] }
+  }
+
+// Each boundary is rounded down to a tick, and the last frame is cut short if it has to be.
+pub fn Frames.steady(rate: Rate, duration: Time) -> Frames {
+  require duration > 0
+  claim result.duration() == duration
+
+  var boundaries: List<Time> = [0]
+  while boundaries.size * second / rate < duration {
+    boundaries.push(boundaries.size * second / rate)
+  }
+
+  boundaries.push(duration)
+  Frames { boundaries }
+}
+
+pub fn Frames.count(self) -> Int { @boundaries.size - 1 }
+pub fn Frames.duration(self) -> Time { @boundaries[@count()] }
+pub fn Frames.length(self, frame: Int) -> Time { @boundaries[frame + 1] - @boundaries[frame] }
+pub fn Frames.lengths(self) -> List<Time> { List.filled_by(@count(), frame => @length(frame)) }
+
+// The boundaries that can be dragged, which are all but the first and the last.
+pub fn Frames.inner(self) -> List<Time> { @boundaries[1..@count()] }
+
+// The nearest time to `wanted` at which a boundary may be put.
+pub fn Frames.within_reach(self, wanted: Time) -> Time {
+  max(shortest_frame, min(wanted, @duration() - shortest_frame))
+}
+
+// Moves the boundary that's at `from` to `to`. It swallows any that it passes or crowds, so the
+// frame behind it stretches, and all the others stay as they were.
+pub fn Frames.dragged(self, from: Time, to: Time) -> Frames {
+  require 0 < to < @duration()
+  claim result.duration() == @duration() and result.boundaries.has(to)
+
+  before = @boundaries.filter(time => 0 < time < from and time <= to - shortest_frame)
+  after = @boundaries.filter(time => from < time < @duration() and time >= to + shortest_frame)
+  Frames { boundaries: [0] + before + [to] + after + [@duration()] }
+}

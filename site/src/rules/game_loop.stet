@@ -1,0 +1,122 @@
+// The two game loops that the essay compares. Each plays a scene through on one machine's frames.
+import ./frames { Frames }
+import ./geometry { Point }
+import ./ledger { Ledger, Stepping }
+import ./physics { Check, Scene, State }
+import ./units { Time }
+
+// Where the character is drawn, from the frame boundary at `time` until the next one.
+pub data Picture { time: Time, at: Point, updates: Int }
+
+// `states[n]` is the game after n updates, and `pictures[i]` is drawn at boundary i.
+pub data Run { states: List<State>, pictures: List<Picture> }
+
+// A run with fixed steps also has its books, as they stood at each boundary.
+pub data FixedRun { run: Run, ledgers: List<Ledger> }
+
+// One update for each frame, as long as that frame was.
+pub fn run_per_frame(scene: Scene, frames: Frames, check: Check) -> Run {
+  var states: List<State> = [scene.first_state()]
+  for frame in 0..frames.count() {
+    states.push(scene.update(states[frame], frames.length(frame), check))
+  }
+
+  pictures = List.filled_by(states.size, i => {
+    Picture { time: states[i].time, at: states[i].at, updates: i }
+  })
+
+  Run { states, pictures }
+}
+
+// Each state comes from the one before by an update of exactly one step.
+pub spec fn is_stepped(states: [State], scene: Scene, step: Time, check: Check) -> Bool {
+  states.size >= 1
+    and states[0] == scene.first_state()
+    and every n in 1..states.size { states[n] == scene.update(states[n - 1], step, check) }
+}
+
+// Each frame runs as many whole steps as the ledger says are due, which may be none.
+pub fn run_fixed(
+  scene: Scene,
+  frames: Frames,
+  check: Check,
+  stepping: Stepping,
+  is_blended: Bool = false,
+) -> FixedRun {
+  claim is_stepped(result.run.states, scene, stepping.step, check)
+
+  // The books have all of the frames' time, and the steps that they count were really run.
+  claim result.ledgers.size == frames.boundaries.size
+  claim every i, ledger in result.ledgers {
+    ledger.elapsed == frames.boundaries[i] and ledger.stepping == stepping
+  }
+
+  claim result.run.states.size == result.ledgers[frames.count()].steps + 1
+
+  var ledger = Ledger(stepping)
+  var states: List<State> = [scene.first_state()]
+  var ledgers: List<Ledger> = [ledger]
+  for frame in 0..frames.count() {
+    invariant ledgers.size == frame + 1 and ledgers[frame] == ledger
+    invariant states.size == ledger.steps + 1
+
+    done = ledger.steps
+    due = ledger.enter(frames.length(frame))
+    for n in done..done + due {
+      invariant states.size == n + 1
+
+      states.push(scene.update(states[n], stepping.step, check))
+    }
+
+    ledgers.push(ledger)
+  }
+
+  pictures = ledgers.map(books => picture_of(states, books, is_blended))
+  FixedRun { run: Run { states, pictures }, ledgers }
+}
+
+// With fixed steps, the same scene and presses give exactly the same state after the same number
+// of steps, whatever the frames are, however much time is dropped, and with blending or without.
+pub proof fn same_state_at_any_frame_rate(
+  scene: Scene,
+  check: Check,
+  frames: (Frames, Frames),
+  steppings: (Stepping, Stepping),
+  blends: (Bool, Bool),
+) {
+  require steppings.0.step == steppings.1.step
+
+  claim if run_fixed(scene, frames.0, check, steppings.0, is_blended: blends.0) returns one {
+    if run_fixed(scene, frames.1, check, steppings.1, is_blended: blends.1) returns other {
+      every n in 0..min(one.run.states.size, other.run.states.size) {
+        one.run.states[n] == other.run.states[n]
+      }
+    }
+  }
+}
+
+fn picture_of(states: [State], ledger: Ledger, is_blended: Bool) -> Picture {
+  latest = states[ledger.steps].at
+  previous = states[max(0, ledger.steps - 1)].at
+  at = if is_blended { blend(previous, latest, ledger) } else { latest }
+  Picture { time: ledger.elapsed, at, updates: ledger.steps }
+}
+
+// The time that's carried over says how far the clock has got into the next step.
+fn blend(previous: Point, latest: Point, ledger: Ledger) -> Point {
+  // Blending never guesses ahead of the simulation.
+  claim min(previous.x, latest.x) <= result.x <= max(previous.x, latest.x)
+  claim min(previous.y, latest.y) <= result.y <= max(previous.y, latest.y)
+
+  Point {
+    x: previous.x + (latest.x - previous.x) * ledger.carried / ledger.stepping.step,
+    y: previous.y + (latest.y - previous.y) * ledger.carried / ledger.stepping.step,
+  }
+}
+
+// What's on the machine's screen at this time.
+pub fn Run.picture_at(self, time: Time) -> Picture {
+  @pictures[max(0, @pictures.partition_point(picture => picture.time <= time) - 1)]
+}
+
+pub fn Run.last_state(self) -> State { @states[@states.size - 1] }

@@ -4,7 +4,6 @@ import ./units { Length, Speed, Time, meter, meter_per_second, second }
 
 // The Speed that's lost in each tick, which comes to 20 m/s².
 pub const gravity = 2
-pub const jump_speed: Speed = 9 * meter_per_second
 
 // Whatever falls this far has left the game, and stays where it is.
 const bottom_of_world: Length = -4 * meter
@@ -26,6 +25,7 @@ pub data Scene {
   solids: List<Solid>,
   start: Point,
   speed: Speed,
+  jump_speed: Speed = 9 * meter_per_second,
   friction: Friction = :per_update(0),
   presses: List<Time> = [],
 }
@@ -92,7 +92,7 @@ fn Scene.next_climb(self, before: State, length: Time, is_pressed: Bool = false)
     return if @is_under_ceiling(before.at) { min(climb, 0) } else { climb }
   }
 
-  if is_pressed { max(0, jump_speed - gravity * length) } else { 0 }
+  if is_pressed { max(0, @jump_speed - gravity * length) } else { 0 }
 }
 
 pub fn Scene.is_standing(self, at: Point) -> Bool {

@@ -1,0 +1,32 @@
+import ./frames { Frames }
+import ./machines
+
+test "the four machines land, land, miss and fall through the floor" {
+  outcomes = machines.plain_trials(scene, duration).map(trial => outcome(trial.run))
+  expect outcomes == [:landed, :landed, :missed, :through_floor]
+}
+
+// After n frames of d seconds, her height is n·d·(8.8 − 10·(n + 1)·d) meters.
+test "the peak is 1.936 m on the parabola, 1.72 m at 20 fps and 1.52 m at 10" {
+  expect true_peak == 1936 * meter / 1000
+  expect peak(machines.plain_run(scene, duration, 20)) == 172 * centimeter
+  expect peak(machines.plain_run(scene, duration, 10)) == 152 * centimeter
+}
+
+test "the true curve ends on top of the ledge" {
+  end = true_curve().last() else panic("the curve has points")
+  expect end.x > ledge.left and ledge.top <= end.y < ledge.top + centimeter
+}
+
+fn stuttered(from_ms: Int, to_ms: Int) -> Outcome {
+  frames = Frames.steady(100, duration).dragged(from_ms * millisecond, to_ms * millisecond)
+  outcome(game_loop.run_per_frame(scene, frames, :end_point))
+}
+
+test "where a stutter comes decides what goes wrong" {
+  expect stuttered(210, 230) == :landed
+  expect stuttered(210, 350) == :missed
+  expect stuttered(610, 700) == :through_ledge
+  expect stuttered(410, 1000) == :through_floor
+  expect stuttered(1010, 1190) == :landed
+}

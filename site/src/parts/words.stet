@@ -1,0 +1,15 @@
+// Measurements, as the reader sees them.
+import ../rules/units { Length, Time, centimeter, meter, millisecond, second }
+
+pub fn meters(length: Length) -> Text { "{(F64(length) / F64(meter)).to_fixed(2)} m" }
+pub fn centimeters(length: Length) -> Text { "{(F64(length) / F64(centimeter)).to_fixed(0)} cm" }
+pub fn seconds(time: Time) -> Text { "{(F64(time) / F64(second)).to_fixed(2)} s" }
+
+// This is exact, since a tick is a tenth of a millisecond.
+pub fn milliseconds(time: Time) -> Text { "{time / millisecond}.{time % millisecond} ms" }
+
+expect milliseconds(12_005) == "1200.5 ms" and milliseconds(0) == "0.0 ms"
+expect meters(19_055_540) == "1.91 m" and centimeters(1_448_714) == "14 cm"
+
+// Whether a result is what the designer wanted.
+pub type Tone = good | warn | bad

@@ -22,6 +22,8 @@
   --bad: #ff8091;
 }
 
+figure { @palette { color: #7f86f0 } }
+
 /* Whatever belongs to a machine is drawn in its --ink. */
 .machine-gaming { --ink: #62d5ff }
 .machine-desk { --ink: #b79cff }

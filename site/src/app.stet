@@ -1,5 +1,7 @@
 // The essay, from top to bottom.
 import ./figures/rates { Rates }
+import ./figures/stutter { Stutter }
+import ./text/problems
 
 view Page() {
   <main>
@@ -10,5 +12,8 @@ view Page() {
       </p>
     </header>
     <Rates/>
+    <problems.Flipbook/>
+    <problems.OneBadFrame/>
+    <Stutter/>
   </main>
 }

@@ -32,3 +32,17 @@ pub fn pip_in(tab: BrowserTab, selector: Str) -> (Int, Int) {
   transform = attribute_of(tab, "{selector} .pip", "transform")
   read_point(transform.replace("translate(", "").replace(")", ""))
 }
+
+// Moves the pointer to a time on a figure's strip of frames, which is 1,200 ms long.
+pub fn point_at_time(tab: BrowserTab, figure: Str, milliseconds: F64) {
+  strip = css("{figure} .strip")
+  tab.point_at(strip, tab.bounding_box(strip).width * milliseconds / 1200.0, 30.0)
+}
+
+// The extra half millisecond makes up for a drag's being rounded toward its start.
+pub fn drag_boundary(tab: BrowserTab, figure: Str, from: F64, to: F64) {
+  point_at_time(tab, figure, from)
+  tab.pointer_down()
+  point_at_time(tab, figure, if to > from { to + 0.5 } else { to - 0.5 })
+  tab.pointer_up()
+}

@@ -1,7 +1,11 @@
 // What the figures of the jump have in common.
-import ../parts/scenery { Backdrop, Curve, Solids }
+import ../parts/frame_strip { is_stutter }
+import ../parts/scenery { Backdrop, Curve, Pip, SkipFlags, Solids, Trail, across, down }
 import ../parts/words { Tone }
+import ../rules/frames { Frames }
+import ../rules/game_loop { Run }
 import ../rules/jump { Outcome }
+import ../rules/units { Time }
 
 // The left edge and the width of these drawings, in centimeters.
 pub const left = -50
@@ -15,6 +19,40 @@ pub view JumpScenery() {
   <Curve points={true_curve}/>
   <text x="170" y="-186" text-anchor="end">"the true curve"</text>
 }
+
+const bottom = 80
+
+// One machine's jump, with a thread from each frame boundary up to where Pip was drawn at it.
+pub view JumpOverFrames(frames: Frames, run: Run, time: Time) {
+  live threads = run.pictures.filter(picture => down(picture.at.y) < F64(bottom)).map(picture => {
+    "M{under(picture.time)},{bottom}L{across(picture.at.x)},{down(picture.at.y)}"
+  })
+
+  <svg
+    class="drawing machine-desk"
+    viewBox="{left} -240 {width} {240 + bottom}"
+    role="img"
+    aria-label="The jump that these frames make"
+  >
+    <JumpScenery/>
+    for i, length in frames.lengths() if is_stutter(length) key i {
+      <rect
+        class="stutter"
+        x={under(frames.boundaries[i])}
+        y="-240"
+        width={under(length)}
+        height={240 + bottom}
+      />
+    }
+    <path class="threads" d={@threads.join("")}/>
+    <Trail run={run}/>
+    <SkipFlags run={run}/>
+    <Pip scene={jump.scene} run={run} time={time}/>
+  </svg>
+}
+
+// The place in the drawing that's over this time on the strip of frames.
+fn under(time: Time) -> F64 { across(jump.run_speed * time) }
 
 pub table tone_of(outcome: Outcome) -> Tone {
   :landed                          => :good

@@ -51,3 +51,21 @@ pub fn Frames.dragged(self, from: Time, to: Time) -> Frames {
   after = @boundaries.filter(time => from < time < @duration() and time >= to + shortest_frame)
   Frames { boundaries: [0] + before + [to] + after + [@duration()] }
 }
+
+// The inner boundary that's closest to a time, if there are any.
+pub fn Frames.nearest(self, time: Time) -> Time? {
+  @inner().min_by(boundary => (boundary - time).abs())
+}
+
+// The first of the longest frames.
+pub fn Frames.longest(self) -> Int {
+  var found = 0
+  for frame in 1..@count() {
+    if @length(frame) > @length(found) { found = frame }
+  }
+
+  found
+}
+
+// What a frame counter would say, to the nearest whole number.
+pub fn Frames.average_rate(self) -> Int { (@count() * second + @duration() / 2) / @duration() }

@@ -32,3 +32,13 @@ test "no drags leave a frame too short, or change the total" (drags: List<(u8, i
   expect frames.lengths().sum() == 600
   expect frames.lengths().all(length => length >= shortest_frame)
 }
+
+test "the nearest boundary is never the first or the last" {
+  expect [-50, 149, 151, 900].map(time => tens.nearest(time)) == [100, 100, 200, 500]
+}
+
+test "a stutter is the longest frame, and lowers the average rate" {
+  stuttered = tens.dragged(200, 450)
+  expect stuttered.longest() == 1 and tens.longest() == 0
+  expect stuttered.average_rate() == 67 and tens.average_rate() == 100
+}

@@ -1,7 +1,8 @@
 // The jump for the ledge, which is the essay's running example.
+import ./frames { Frames }
 import ./game_loop { Run }
 import ./geometry { Point, Solid }
-import ./physics { Scene, gravity }
+import ./physics { Scene, gravity, tuned_rate }
 import ./units { Length, Speed, Time, centimeter, meter, meter_per_second, millisecond }
 
 pub const duration: Time = 1200 * millisecond
@@ -67,4 +68,11 @@ fn has_skipped(run: Run, solid: Solid) -> Bool {
 // The highest place that any update left her in.
 pub fn peak(run: Run) -> Length {
   run.states.map(state => state.at.y).max() else panic("a run has its first state")
+}
+
+// The designer's frames, but with one that's stretched from about `from_ms` until `to_ms`.
+pub fn stutter(from_ms: Int, to_ms: Int) -> Frames {
+  steady = Frames.steady(tuned_rate, duration)
+  first = steady.inner().first_where(time => time > from_ms * millisecond) else return steady
+  steady.dragged(first, to_ms * millisecond)
 }

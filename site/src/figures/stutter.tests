@@ -1,0 +1,94 @@
+import test_tabs { BrowserTab, css }
+import ../helpers { drag_boundary, open_still, point_at_time, points_of }
+
+with test_tabs
+
+const strip = css("#stutter .strip")
+const reset = css("#stutter button", text: "Reset")
+
+// The jump peaks at 433 ms, by when 22 frames have lost 6.1 cm and the stutter 3.6 cm.
+const at_first: List<Text> = ["Lands on the ledge", "60.0 ms", "58 fps", "10 cm"]
+
+fn readouts(tab: BrowserTab) -> List<Text> { tab.texts(css("#stutter dd")) }
+
+test "the figure starts with a small stutter that does no harm" {
+  tab = open_still()
+  expect readouts(tab) == at_first and tab.is_disabled(reset)
+  expect tab.texts(css("#stutter .length")) == ["60.0 ms"]
+  expect tab.count(css("#stutter .frame")) == 70
+}
+
+// The 150 ms frame loses 22.5 cm, and twelve before it lose 3.3 cm, from a true height of 185.5.
+test "stretching the stutter makes Pip miss the ledge, and ticks that dare off" {
+  tab = open_still()
+  drag_boundary(tab, "#stutter", 260.0, 350.0)
+  expect readouts(tab) == ["Misses the ledge", "150.0 ms", "53 fps", "27 cm"]
+  expect points_of(tab, "#stutter .trail")[12..14] == [(120, 133), (210, 160)]
+  expect tab.count(css("#stutter .done")) == 1
+  expect tab.has_text(css("#stutter .done"), "miss the ledge")
+
+  tab.click(reset)
+  expect readouts(tab) == at_first and tab.count(css("#stutter .done")) == 1
+}
+
+test "each ‘show me’ does what it says, and doesn't count as the reader's own" {
+  tab = open_still()
+  tab.click("Show me how to miss the ledge")
+  expect readouts(tab)[0] == "Misses the ledge" and tab.count(css("#stutter .skip")) == 0
+  tab.click("Show me how to go through the ledge")
+  expect readouts(tab)[0] == "Goes through the ledge" and tab.count(css("#stutter .skip")) == 1
+  tab.click("Show me how to go through the floor")
+  expect readouts(tab)[0] == "Falls through the floor"
+  expect tab.count(css("#stutter .done")) == 0
+  expect tab.attribute(strip, "aria-valuetext") == "at 770.0 ms"
+}
+
+test "a drag that comes back, or is given up with Escape, changes nothing" {
+  tab = open_still()
+  point_at_time(tab, "#stutter", 260.0)
+  tab.pointer_down()
+  point_at_time(tab, "#stutter", 900.0)
+  expect readouts(tab)[0] == "Falls through the floor"
+  point_at_time(tab, "#stutter", 260.0)
+  expect readouts(tab) == at_first
+
+  point_at_time(tab, "#stutter", 900.0)
+  tab.press("escape")
+  point_at_time(tab, "#stutter", 950.0)
+  tab.pointer_up()
+  expect readouts(tab) == at_first and tab.count(css("#stutter .done")) == 0
+}
+
+test "a drag far past either end stops just short of it" {
+  tab = open_still()
+  drag_boundary(tab, "#stutter", 260.0, 1350.0)
+  expect tab.attribute(strip, "aria-valuetext") == "at 1196.0 ms"
+  drag_boundary(tab, "#stutter", 1190.0, -150.0)
+  expect tab.count(css("#stutter .frame")) == 2 and readouts(tab)[1] == "1196.0 ms"
+}
+
+test "a second finger is ignored, and an interrupted touch is undone" {
+  tab = open_still()
+  width = tab.bounding_box(strip).width
+  tab.finger_down(strip, width * 260.0 / 1200.0, 30.0)
+  tab.finger_move(strip, width * 400.0 / 1200.0, 30.0)
+  stretched = readouts(tab)
+  expect stretched[0] == "Misses the ledge"
+  tab.finger_down(strip, width * 0.8, 30.0, finger: 2)
+  tab.finger_up(finger: 2)
+  expect readouts(tab) == stretched
+  tab.cancel_touch()
+  expect readouts(tab) == at_first
+}
+
+test "the arrow keys move the handle, and with Shift they choose another boundary" {
+  tab = open_still()
+  for _ in 0..9 { tab.press_in(strip, "right") }
+
+  expect readouts(tab)[..2] == ["Misses the ledge", "150.0 ms"]
+  expect tab.count(css("#stutter .done")) == 1
+  tab.press("shift+left")
+  expect tab.attribute(strip, "aria-valuetext") == "at 200.0 ms"
+  tab.press("left")
+  expect readouts(tab)[1] == "160.0 ms"
+}

@@ -1,0 +1,117 @@
+// A row of frames, whose boundaries the reader drags with a pointer or moves with the arrow keys.
+import ../rules/frames { Frames }
+import ../rules/units { Time, millisecond }
+import ./words
+
+const key_step: Time = 10 * millisecond
+
+// Each move of a drag starts again from `before`, so going back restores what was swallowed.
+data Grab { pointer: Int, before: Frames, boundary: Time, grabbed_at: Time }
+
+// `on.settle` comes when the reader has finished a change.
+pub view FrameStrip(edit frames: Frames, on.settle) {
+  var grab: Grab? = none
+  var chosen: Time? = none
+
+  // Until the reader chooses a boundary, the handle is at the end of the longest frame.
+  live held = @frames.nearest(@chosen else @frames.boundaries[@frames.longest() + 1])
+    else panic("a strip has at least two frames")
+
+  fn time_under(event: PointerEvent) -> Time {
+    duration = @frames.duration()
+    (event.x / event.width * F64(duration)).round().to_int_clamped(-duration, 2 * duration)
+  }
+
+  fn move(before: Frames, from: Time, by: Time) {
+    to = before.within_reach(from + by)
+    @frames = before.dragged(from, to)
+    @chosen = to
+  }
+
+  fn start(event: PointerEvent) {
+    if event.button != 0 or @grab is not none { return }
+    grabbed_at = time_under(event)
+    boundary = @frames.nearest(grabbed_at) else return
+    @grab = Grab { pointer: event.id, before: @frames, boundary, grabbed_at }
+    @chosen = boundary
+  }
+
+  fn follow(event: PointerEvent) {
+    if @grab is some(grab) and grab.pointer == event.id {
+      whole_milliseconds = (time_under(event) - grab.grabbed_at) / millisecond
+      move(grab.before, grab.boundary, whole_milliseconds * millisecond)
+    }
+  }
+
+  fn finish(event: PointerEvent) {
+    if @grab?.pointer != event.id { return }
+    @grab = none
+    on.settle()
+  }
+
+  fn cancel() {
+    if @grab.take() is some(grab) {
+      @frames = grab.before
+      @chosen = grab.boundary
+    }
+  }
+
+  fn step(direction: Int, is_choosing: Bool) {
+    if @grab is not none { return }
+    if is_choosing {
+      inner = @frames.inner()
+      position = inner.find(@held) else panic("the handle is on a boundary")
+      @chosen = inner[(position + direction).clamp(0, inner.size - 1)]
+    } else {
+      move(@frames, @held, direction * key_step)
+      on.settle()
+    }
+  }
+
+  fn press(event: KeyEvent) {
+    match event.key {
+      "ArrowLeft" | "ArrowDown" => step(-1, event.shift)
+      "ArrowRight" | "ArrowUp" => step(1, event.shift)
+      "Escape" => cancel()
+      else => return
+    }
+
+    event.prevent_default()
+  }
+
+  <div class="margins">
+    <div
+      class="strip"
+      class.dragging={@grab is not none}
+      role="slider"
+      tabindex="0"
+      aria-label="Frame boundary"
+      aria-valuemin="0"
+      aria-valuemax={@frames.duration()}
+      aria-valuenow={@held}
+      aria-valuetext="at {words.milliseconds(@held)}"
+      on.pointerdown={start(event)}
+      on.pointermove={follow(event)}
+      on.pointerup={finish(event)}
+      on.pointercancel={if @grab?.pointer == event.id { cancel() }}
+      on.keydown={press(event)}
+    >
+      <Boxes frames={@frames}/>
+      <span class="handle" style.left="{share(@held, @frames)}%"></span>
+    </div>
+    <p class="help">"Drag any boundary. Or use ← and →, with Shift to choose another."</p>
+  </div>
+}
+
+// A frame is drawn as a stutter once it's over twice as long as one at 60 fps.
+pub fn is_stutter(length: Time) -> Bool { length > 34 * millisecond }
+
+pub fn share(time: Time, frames: Frames) -> F64 { 100.0 * F64(time) / F64(frames.duration()) }
+
+view Boxes(frames: Frames) {
+  for i, length in frames.lengths() key i {
+    <span class="frame" class.stutter={is_stutter(length)} style.width="{share(length, frames)}%">
+      if is_stutter(length) { <span class="length">{words.milliseconds(length)}</span> }
+    </span>
+  }
+}

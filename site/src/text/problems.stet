@@ -1,0 +1,35 @@
+// The words of the essay's first half, which shows the problems.
+
+const plain_update = """
+  every frame:
+    climb    -= gravity × frame_length
+    position += velocity × frame_length
+    if position is inside something: back out of it
+  """
+
+pub view Flipbook() {
+  <section class="prose">
+    <h2>"A game is a flipbook"</h2>
+    <p>
+      "The dashed line is the jump that physics promises. No machine draws it. A game only knows where Pip is once a frame, and it gets from one frame to the next in a straight line:"
+    </p>
+    <pre>{plain_update}</pre>
+    <p>
+      "This looks safe, since everything is multiplied by the length of the frame. But it charges a whole frame’s gravity up front, and then moves Pip as if she’d been that slow all along. Every frame leaves her a little low, and longer frames leave her lower. The ledge was placed at 60 frames a second, so it’s the handheld that finds out."
+    </p>
+  </section>
+}
+
+pub view OneBadFrame() {
+  <section class="prose">
+    <h2>"One bad frame is enough"</h2>
+    <p>
+      "Fast machines aren’t safe either. A shader compiles or a save file is written, and one frame takes as long as ten. The height that a frame loses grows with the "
+      <em>"square"</em>
+      " of its length, so that one frame costs as much as a hundred ordinary ones, while the frame counter hardly moves."
+    </p>
+    <p>
+      "Here’s the designer’s own machine, with its frames laid out under the jump. Stretch one."
+    </p>
+  </section>
+}

@@ -1,6 +1,7 @@
 // The essay, from top to bottom.
 import ./figures/rates { Rates }
 import ./figures/stutter { Stutter }
+import ./figures/wall { Wall }
 import ./text/problems
 
 view Page() {
@@ -15,5 +16,7 @@ view Page() {
     <problems.Flipbook/>
     <problems.OneBadFrame/>
     <Stutter/>
+    <problems.ThinWalls/>
+    <Wall/>
   </main>
 }

@@ -3,14 +3,17 @@ import ../parts/figure { Figure }
 import ../parts/playback { Transport, playback }
 import ../parts/results { Result, Results }
 import ../parts/scenery { Pip, SkipFlags, Trail }
+import ../parts/slider { RateSlider }
 import ../parts/words
 import ../rules/jump
-import ../rules/machines { Trial }
+import ../rules/machines { Machine, Trial }
 import ./jump_scene { JumpScenery, left, tone_of, width }
 
 pub view Rates() {
+  var laptop_rate: Int = Machine.laptop.rate
+
   live clock = playback(jump.duration, 4)
-  live trials = machines.plain_trials(jump.scene, jump.duration)
+  live trials = machines.plain_trials(jump.scene, jump.duration, laptop_rate: @laptop_rate)
 
   <Figure
     id="rates"
@@ -39,6 +42,11 @@ pub view Rates() {
     </svg>
     <Transport clock={@clock}/>
     <Results trials={@trials} describe={describe}/>
+    <RateSlider
+      rate={edit @laptop_rate}
+      tone_at={rate => tone_of(jump.outcome(machines.plain_run(jump.scene, jump.duration, rate)))}
+      legend="Green rates land, amber ones miss, and red ones go through something solid."
+    />
   </Figure>
 }
 

@@ -52,3 +52,13 @@ test "the figure plays in slow motion, can be paused and sped up, and loops" {
   wait(1s)
   expect 3000 <= (tab.value(now).to_int() else 0) <= 4500
 }
+
+test "the laptop can be given another rate, and slower isn't always worse" {
+  tab = open_still()
+  tab.type(css("#rates .rates input"), "10")
+  laptop = "10 fps Tired laptop Misses the ledge Peaks 42 cm too low"
+  expect tab.texts(css("#rates li.machine-laptop")) == [laptop]
+  expect tab.count(css("#rates .skip")) == 0
+  expect tab.count(css("#rates .stripes i:first-child.tone-warn")) == 1
+  expect tab.count(css("#rates .stripes i:nth-child(6).tone-bad")) == 1
+}

@@ -1,7 +1,7 @@
 .sky { fill: var(--sky) }
 .hills { fill: #252957 }
 .solid { fill: #454b85 }
-.turf { fill: #8f97dc }
+.turf { fill: #6067ad }
 
 .stars, .curve, .trail, .dots, .skipping, .legs, .eyes {
   fill: none;

@@ -70,7 +70,7 @@ fn part_way(from: F64, to: F64, along: Fraction) -> F64 {
 // Pip, as the machine is showing her at this time. The game tracks only the point between her feet.
 pub view Pip(scene: Scene, run: Run, time: Time) {
   live at = run.picture_at(time).at
-  live stride = if scene.is_standing(@at) { 6.0 * (across(@at.x) / 9.0).sin() } else { 7.0 }
+  live stride = if scene.is_standing(@at) { 2.0 + 4.0 * (across(@at.x) / 9.0).sin() } else { 7.0 }
 
   <g class="pip" transform="translate({pair(@at)})">
     // At a wall she's drawn just short of that point, so as not to be half inside it.

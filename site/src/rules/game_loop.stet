@@ -120,3 +120,6 @@ pub fn Run.picture_at(self, time: Time) -> Picture {
 }
 
 pub fn Run.last_state(self) -> State { @states[@states.size - 1] }
+
+// How many times the run went through a solid.
+pub fn Run.skip_count(self) -> Int { @states.sum(state => state.skips.size) }

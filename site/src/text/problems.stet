@@ -33,3 +33,17 @@ pub view OneBadFrame() {
     </p>
   </section>
 }
+
+pub view ThinWalls() {
+  <section class="prose">
+    <h2>"The wall was never asked"</h2>
+    <p>
+      "Losing height explains the ledge, but not the floor. That’s a second bug. The game tracks one point, between Pip’s feet, and asks only whether that point "
+      <em>"ends"</em>
+      " a frame inside something. If one dot falls before a wall and the next falls after it, the answer is no both times."
+    </p>
+    <p>
+      "Programmers call this tunneling. Once a frame’s move is longer than the wall is thick, it comes down to where the dots happen to land. Slide the wall a few centimeters, and the bug moves to a different machine."
+    </p>
+  </section>
+}

@@ -23,6 +23,8 @@
 }
 
 figure { @palette { color: #7f86f0 } }
+figure button.small:not(.ghost, .primary), figure .segmented { background: var(--raised) }
+figure button[aria-pressed="true"] { background: #4b519a; color: white }
 
 /* Whatever belongs to a machine is drawn in its --ink. */
 .machine-gaming { --ink: #62d5ff }

@@ -1,4 +1,5 @@
 // The essay, from top to bottom.
+import ./figures/friction { Sliding }
 import ./figures/rates { Rates }
 import ./figures/stutter { Stutter }
 import ./figures/wall { Wall }
@@ -18,5 +19,7 @@ view Page() {
     <Stutter/>
     <problems.ThinWalls/>
     <Wall/>
+    <problems.Ice/>
+    <Sliding/>
   </main>
 }

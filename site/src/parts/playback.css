@@ -8,4 +8,3 @@
 
 input { flex: 1; min-width: 0; accent-color: var(--dim) }
 .time { color: var(--dim); font: 0.85rem var(--font-code); white-space: nowrap }
-button[aria-pressed="true"] { background: var(--edge) }

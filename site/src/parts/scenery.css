@@ -2,6 +2,7 @@
 .hills { fill: #252957 }
 .solid { fill: #454b85 }
 .turf { fill: #6067ad }
+.goal { fill: var(--good); stroke: var(--good); stroke-width: 1.5; stroke-linejoin: round }
 
 .stars, .curve, .trail, .dots, .skipping, .legs, .eyes {
   fill: none;

@@ -83,3 +83,8 @@ pub view Pip(scene: Scene, run: Run, time: Time) {
     </g>
   </g>
 }
+
+// A flag that marks where Pip is meant to get to.
+pub view Goal(x: Length) {
+  <path class="goal" transform="translate({across(x)})" d="M0,0 V-56 l18,6 l-18,6"/>
+}

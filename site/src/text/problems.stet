@@ -47,3 +47,17 @@ pub view ThinWalls() {
     </p>
   </section>
 }
+
+pub view Ice() {
+  <section class="prose">
+    <h2>"Ice on one machine, glue on another"</h2>
+    <p>
+      "The third bug is in a line that nearly every game has had: "
+      <code>"speed *= 0.85"</code>
+      ". It feels just right at the desk where it was tuned. But it runs once a frame, so a machine with a quarter of the frames brakes a quarter as often, and slides four times as far."
+    </p>
+    <p>
+      "The usual patch is to scale the friction by the length of the frame. Try it. It gets closer, but now it’s the slow machine that stops short, and with enough friction it never moves at all."
+    </p>
+  </section>
+}

@@ -71,7 +71,7 @@ pre {
   main { padding-inline: 1rem }
   .prose { font-size: 1.1rem }
   .masthead p { font-size: 1.05rem }
-  .drawing { font-size: 21px }
+  .drawing { font-size: 21px; --dot-width: 4 }
   .controls { padding-inline: 1rem }
   pre { font-size: 0.78rem }
 }

@@ -4,6 +4,7 @@ import ./figures/rates { Rates }
 import ./figures/stutter { Stutter }
 import ./figures/wall { Wall }
 import ./text/problems
+import ./text/tour { Tour }
 
 view Page() {
   <main>
@@ -21,5 +22,6 @@ view Page() {
     <Wall/>
     <problems.Ice/>
     <Sliding/>
+    <Tour/>
   </main>
 }

@@ -5,19 +5,42 @@ import ../parts/words { Tone }
 import ../rules/frames { Frames }
 import ../rules/game_loop { Run }
 import ../rules/jump { Outcome }
+import ../rules/machines { Trial }
 import ../rules/units { Time }
 
 // The left edge and the width of these drawings, in centimeters.
-pub const left = -50
-pub const width = 820
+const left = -50
+const width = 820
 
 const true_curve = jump.true_curve()
 
-pub view JumpScenery() {
+view JumpScenery() {
   <Backdrop left={left} right={left + width}/>
   <Solids solids={jump.scene.solids}/>
   <Curve points={true_curve}/>
   <text x="170" y="-186" text-anchor="end">"the true curve"</text>
+}
+
+// The machines' jumps, one over another.
+pub view Jumps(trials: [Trial], time: Time) {
+  <svg
+    class="drawing"
+    viewBox="{left} -245 {width} 330"
+    role="img"
+    aria-label="Four jumps for a ledge, beside the true curve"
+  >
+    <JumpScenery/>
+    for trial in trials {
+      <g class="machine-{trial.machine.name}">
+        <Trail run={trial.run}/><SkipFlags run={trial.run}/>
+      </g>
+    }
+    for trial in trials {
+      <g class="machine-{trial.machine.name}">
+        <Pip scene={jump.scene} run={trial.run} time={time}/>
+      </g>
+    }
+  </svg>
 }
 
 const bottom = 80

@@ -2,12 +2,11 @@
 import ../parts/figure { Figure }
 import ../parts/playback { Transport, playback }
 import ../parts/results { Result, Results }
-import ../parts/scenery { Pip, SkipFlags, Trail }
 import ../parts/slider { RateSlider }
 import ../parts/words
 import ../rules/jump
 import ../rules/machines { Machine, Trial }
-import ./jump_scene { JumpScenery, left, tone_of, width }
+import ./jump_scene { Jumps, tone_of }
 
 pub view Rates() {
   var laptop_rate: Int = Machine.laptop.rate
@@ -22,24 +21,7 @@ pub view Rates() {
     hint="Each dot is a frame."
     clock={@clock}
   >
-    <svg
-      class="drawing"
-      viewBox="{left} -245 {width} 330"
-      role="img"
-      aria-label="Four jumps for a ledge, beside the true curve"
-    >
-      <JumpScenery/>
-      for trial in @trials {
-        <g class="machine-{trial.machine.name}">
-          <Trail run={trial.run}/><SkipFlags run={trial.run}/>
-        </g>
-      }
-      for trial in @trials {
-        <g class="machine-{trial.machine.name}">
-          <Pip scene={jump.scene} run={trial.run} time={@clock.now}/>
-        </g>
-      }
-    </svg>
+    <Jumps trials={@trials} time={@clock.now}/>
     <Transport clock={@clock}/>
     <Results trials={@trials} describe={describe}/>
     <RateSlider

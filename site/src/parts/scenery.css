@@ -24,6 +24,5 @@
 .eyes { stroke: var(--panel); stroke-width: 2.6 }
 
 @media (max-width: 700px) {
-  .dots { --dot-width: 4 }
   .curve { stroke-width: 1; stroke-dasharray: 3 3 }
 }

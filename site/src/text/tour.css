@@ -1,0 +1,37 @@
+/* The tour is wider than the essay's column, where there's room. */
+.tour {
+  --overhang: clamp(0rem, 50vw - 34rem, 6rem);
+  display: grid;
+  grid-template-columns: minmax(16rem, 21rem) minmax(0, 1fr);
+  gap: 2.5rem;
+  margin: 5rem calc(-1 * var(--overhang)) 0;
+}
+
+.pinned { position: sticky; top: max(0.5rem, 50vh - 20rem); grid-area: 1 / 2; align-self: start }
+.stops { grid-area: 1 / 1 }
+.stop { position: relative; min-height: 75vh; font: 1.15rem/1.55 var(--font-serif) }
+.stop:last-child { min-height: 40rem }
+.stop > :is(p, h2, h3) { color: var(--aside); transition: color 0.4s }
+.current > :is(p, h2, h3) { color: var(--prose) }
+h2, h3 { margin: 0 0 0.6em; font: 700 1.9rem/1.15 var(--font-serif) }
+h3 { font-size: 1.5rem }
+p { margin: 0 0 1em }
+
+/* A stop takes over when its trigger is at the middle of the window, which is a little before its
+   words get there. The first and last reach further, for a reader who jumps past the tour. */
+.trigger { position: absolute; top: calc(-1 * var(--lead, 8vh)); bottom: var(--lead, 8vh); width: 1px }
+.stop:first-child .trigger { top: -100vh }
+.stop:last-child .trigger { bottom: -60vh }
+
+/* On a narrow screen the figure stays at the top, and the words pass under it. */
+@media (max-width: 900px) and (orientation: portrait) {
+  .tour { display: block; margin-top: 3rem; --lead: 30vh }
+  .pinned { top: 0; z-index: 1; margin-bottom: 1.5rem }
+  .stop, .stop:last-child { min-height: 0; padding-bottom: 4rem; font-size: 1.05rem }
+}
+
+@media (max-height: 620px) and (orientation: landscape) {
+  .tour { grid-template-columns: 1fr min(60%, 125vh); gap: 1.5rem }
+  .pinned { top: 0; max-height: 100vh; overflow-y: auto }
+  .stop { padding-bottom: 2rem }
+}

@@ -1,0 +1,82 @@
+import test_tabs { BrowserTab, css, wait }
+import ../helpers { number_of, open_still, points_of }
+
+with test_tabs
+
+// Scrolls until the top of a stop's words is this far down the window.
+fn scroll_to(tab: BrowserTab, stop: Str, y: F64 = 300.0) {
+  tab.scroll_by(css("html"), 0.0, tab.bounding_box(css(".stop-{stop}")).y - y)
+  wait(100ms)
+}
+
+fn outcomes(tab: BrowserTab) -> List<Text> { tab.texts(css("#checkup .outcome")) }
+fn findings(tab: BrowserTab) -> List<Text> { tab.texts(css("#checkup .finding")) }
+fn switch(cure: Str) -> Text { css("#checkup [name={cure}]") }
+
+const by_steps = "Cured by fixed steps"
+
+// With 20 ms steps she peaks at 0.44 · (8.8 − 4.6) m, and slides 15 · 0.02 · 0.85 / 0.15 m.
+test "scrolling brings in each cure, and the panels say what it did" {
+  tab = open_still()
+  scroll_to(tab, "start")
+  expect outcomes(tab) == ["Broken", "Broken", "Broken", "Fine"]
+  expect findings(tab) == [
+    "Their peaks are 25 cm apart.",
+    "They stop 5.07 m apart.",
+    "2 of 4 go through.",
+    "Every frame moves her.",
+  ]
+
+  scroll_to(tab, "fixed_steps")
+  expect outcomes(tab) == [by_steps, by_steps, "Broken", "New problem"]
+  expect findings(tab) == [
+    "All four peak at 1.85 m.",
+    "All four slide 1.70 m.",
+    "4 of 4 go through.",
+    "11 of 70 frames stand still.",
+  ]
+  expect tab.count(css(".problem-wall .skip")) == 4 and tab.count(css(".move.still")) == 11
+  expect points_of(tab, ".problem-jump .machine-laptop .trail")
+    == points_of(tab, ".problem-jump .machine-gaming .trail")
+
+  scroll_to(tab, "sweeping")
+  expect outcomes(tab) == [by_steps, by_steps, "Cured by swept checks", "New problem"]
+  expect tab.count(css("#checkup .skip")) == 0
+
+  scroll_to(tab, "blending")
+  expect outcomes(tab) == [by_steps, by_steps, "Cured by swept checks", "Cured by blending"]
+  expect tab.count(css(".move.still")) == 0
+
+  scroll_to(tab, "start")
+  expect outcomes(tab) == ["Broken", "Broken", "Broken", "Fine"]
+}
+
+// A bar has 11 units to a centimeter. At 6 m/s a frame is 10 cm, and a step is 12.
+test "the bars are a step high without blending, and a frame high with it" {
+  tab = open_still()
+  scroll_to(tab, "leftovers")
+  expect number_of(tab, ".move:nth-of-type(3)", "height").round() == 132.0
+  tab.click(switch("blending"))
+  expect number_of(tab, ".move:nth-of-type(3)", "height").round() == 110.0
+}
+
+test "the reader's switches last until the next stop, and blending goes off with fixed steps" {
+  tab = open_still()
+  scroll_to(tab, "blending")
+  tab.click(switch("fixed_steps"))
+  expect outcomes(tab) == ["Broken", "Broken", "Cured by swept checks", "Fine"]
+  expect tab.is_disabled(switch("blending")) and not tab.is_checked(switch("blending"))
+  scroll_to(tab, "blending", y: 250.0)
+  expect not tab.is_checked(switch("fixed_steps"))
+  scroll_to(tab, "sweeping")
+  expect tab.is_checked(switch("fixed_steps"))
+}
+
+test "on a phone the figure stays at the top, and leaves room for the words" {
+  tab = open_still()
+  tab.resize(390, 800)
+  scroll_to(tab, "sweeping", y: 560.0)
+  figure = tab.bounding_box(css("#checkup"))
+  expect figure.y == 0.0 and figure.height < 480.0
+  expect outcomes(tab)[2] == "Cured by swept checks"
+}

@@ -1,12 +1,16 @@
 // The essay, from top to bottom.
+import ./figures/books { Books, Setup }
 import ./figures/friction { Sliding }
 import ./figures/rates { Rates }
 import ./figures/stutter { Stutter }
 import ./figures/wall { Wall }
+import ./text/ending
 import ./text/problems
 import ./text/tour { Tour }
 
 view Page() {
+  var setup = Setup {}
+
   <main>
     <header class="masthead">
       <h1>"Same Jump, " <em>"Different Frame Rate"</em></h1>
@@ -23,5 +27,7 @@ view Page() {
     <problems.Ice/>
     <Sliding/>
     <Tour/>
+    <ending.WhereTimeGoes/>
+    <Books setup={edit @setup}/>
   </main>
 }

@@ -8,8 +8,8 @@ const key_step: Time = 10 * millisecond
 // Each move of a drag starts again from `before`, so going back restores what was swallowed.
 data Grab { pointer: Int, before: Frames, boundary: Time, grabbed_at: Time }
 
-// `on.settle` comes when the reader has finished a change.
-pub view FrameStrip(edit frames: Frames, on.settle) {
+// `on.settle` comes when the reader has finished a change. `children` go under the strip.
+pub view FrameStrip(edit frames: Frames, on.settle, children: view()) {
   var grab: Grab? = none
   var chosen: Time? = none
 
@@ -99,6 +99,7 @@ pub view FrameStrip(edit frames: Frames, on.settle) {
       <Boxes frames={@frames}/>
       <span class="handle" style.left="{share(@held, @frames)}%"></span>
     </div>
+    children()
     <p class="help">"Drag any boundary. Or use ← and →, with Shift to choose another."</p>
   </div>
 }

@@ -123,3 +123,22 @@ pub fn Run.last_state(self) -> State { @states[@states.size - 1] }
 
 // How many times the run went through a solid.
 pub fn Run.skip_count(self) -> Int { @states.sum(state => state.skips.size) }
+
+// The books as they stood after the latest frame to have finished by this time.
+pub fn FixedRun.ledger_at(self, time: Time) -> Ledger {
+  @ledgers[max(0, @ledgers.partition_point(ledger => ledger.elapsed <= time) - 1)]
+}
+
+pub type Fate = simulated | dropped
+
+// What became of each whole step of the elapsed time, in order.
+pub fn FixedRun.fates(self) -> List<Fate> {
+  var fates = List<Fate>()
+  for i in 1..@ledgers.size {
+    (before, after) = (@ledgers[i - 1], @ledgers[i])
+    fates.grow_by(after.steps - before.steps, :simulated)
+    fates.grow_by((after.dropped - before.dropped) / after.stepping.step, :dropped)
+  }
+
+  fates
+}

@@ -70,3 +70,12 @@ test "a picture stays up until the next boundary" {
   run = run_per_frame(stroll, Frames.steady(10, 300 * millisecond), :swept)
   expect [0, 999, 1000, 2999, 3000, 9000].map(t => run.picture_at(t).updates) == [0, 0, 1, 2, 3, 3]
 }
+
+test "a long frame's first steps are simulated, and the rest are dropped" {
+  frames = Frames.steady(100, 190 * millisecond).dragged(10 * millisecond, 150 * millisecond)
+  fixed = run_fixed(stroll, frames, :swept, stepping)
+  expect fixed.fates()
+    == List.filled(5, Fate.simulated) + [:dropped, :dropped, :simulated, :simulated]
+  expect fixed.ledger_at(149 * millisecond).elapsed == 0
+  expect fixed.ledger_at(150 * millisecond).carried == 10 * millisecond
+}

@@ -1,0 +1,56 @@
+import test_tabs { BrowserTab, css }
+import ../helpers { drag_boundary, open_still, points_of }
+
+with test_tabs
+
+// In order: elapsed, simulated, carried over and dropped.
+fn books(tab: BrowserTab) -> List<Text> { tab.texts(css("#books dd")) }
+fn seek(tab: BrowserTab, ms: Int) { tab.type(css("#books [aria-label=Time]"), "{ms * 10}") }
+
+// The stutter is from 200 to 390 ms, so nine steps are due and five are allowed.
+test "the books follow the clock, through a stutter that drops four steps" {
+  tab = open_still()
+  expect books(tab) == ["1200.0 ms", "1120.0 ms", "0.0 ms", "80.0 ms"]
+  expect tab.texts(css("#books .story")) == [
+    "The longest frame takes 190.0 ms, and is handed 0.0 ms. It runs 5 steps, drops 80.0 ms and carries 10.0 ms over. Lands on the ledge.",
+  ]
+  seek(tab, 35)
+  expect books(tab) == ["33.3 ms", "20.0 ms", "13.3 ms", "0.0 ms"]
+  seek(tab, 385)
+  expect books(tab) == ["200.0 ms", "200.0 ms", "0.0 ms", "0.0 ms"]
+  seek(tab, 390)
+  expect books(tab) == ["390.0 ms", "300.0 ms", "10.0 ms", "80.0 ms"]
+}
+
+test "the row of steps has the dropped ones at the stutter's end, and the carried time after them" {
+  tab = open_still()
+  seek(tab, 390)
+  strip = tab.bounding_box(css("#books .strip"))
+  dropped = tab.bounding_boxes(css("#books .steps .dropped"))
+  carried = tab.bounding_box(css("#books .steps .carried"))
+  expect dropped.map(box => ((box.x - strip.x) / strip.width * 1200.0).round())
+    == [300.0, 320.0, 340.0, 360.0]
+  expect ((carried.x - strip.x) / strip.width * 1200.0).round() == 380.0
+  expect (carried.width / strip.width * 1200.0).round() == 10.0
+  expect tab.count(css("#books .steps .simulated")) == 56
+}
+
+test "a cruel stutter makes Pip late, and moves no dot" {
+  tab = open_still()
+  before = points_of(tab, "#books .trail")
+  drag_boundary(tab, "#books", 390.0, 1000.0)
+  expect books(tab) == ["1200.0 ms", "500.0 ms", "0.0 ms", "700.0 ms"]
+  expect points_of(tab, "#books .trail") == before[..26]
+  expect tab.has_text(css("#books .story"), "Still in the air.")
+}
+
+test "a higher limit drops nothing, a longer step changes the jump, and Reset undoes both" {
+  tab = open_still()
+  tab.type("Most steps in a frame", "9")
+  expect books(tab) == ["1200.0 ms", "1200.0 ms", "0.0 ms", "0.0 ms"]
+  tab.type("Length of a step", "35")
+  expect books(tab) == ["1200.0 ms", "1190.0 ms", "10.0 ms", "0.0 ms"]
+  expect tab.has_text(css("#books .story"), "Misses the ledge.")
+  tab.click(css("#books button", text: "Reset"))
+  expect books(tab)[3] == "80.0 ms" and tab.value("Length of a step") == "20"
+}

@@ -1,0 +1,27 @@
+// The words of the essay's last part, which puts the cures to the test.
+
+const fixed_update = """
+  every frame:
+    carried += frame_length
+    while carried ≥ step, up to the limit:
+      update(step)
+      carried -= step
+    drop any whole steps that are left
+    draw, carried / step of the way between states
+  """
+
+pub view WhereTimeGoes() {
+  <section class="prose">
+    <h2>"Where the time goes"</h2>
+    <p>
+      "Frames don’t divide neatly into steps, so the engine keeps books. Whatever is too short to make a step is carried over to the next frame."
+    </p>
+    <pre>{fixed_update}</pre>
+    <p>
+      "The limit matters. Steps take time to run, so a machine that always tried to catch up would make its next frame longer still, and spiral. Past the limit, time is dropped: the game falls behind the clock, but it’s the same game. Every moment is simulated, carried over or dropped, and nothing else."
+    </p>
+    <p>
+      "Stretch the frames as cruelly as you like. You can make Pip late, but you can’t move a single dot. Only changing the step does that."
+    </p>
+  </section>
+}

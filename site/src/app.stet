@@ -2,6 +2,7 @@
 import ./figures/books { Books, Setup }
 import ./figures/friction { Sliding }
 import ./figures/rates { Rates }
+import ./figures/same_state { SameState }
 import ./figures/stutter { Stutter }
 import ./figures/wall { Wall }
 import ./text/ending
@@ -29,5 +30,7 @@ view Page() {
     <Tour/>
     <ending.WhereTimeGoes/>
     <Books setup={edit @setup}/>
+    <ending.ExactlyTheSame/>
+    <SameState setup={@setup}/>
   </main>
 }

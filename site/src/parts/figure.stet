@@ -1,4 +1,4 @@
-// The panel that each figure is drawn in.
+// The panel that each figure is drawn in. It tells the figure's clock when it's on the screen.
 import browser
 import ./playback { playback }
 
@@ -7,10 +7,10 @@ pub view Figure(
   number: Int,
   title: Str,
   hint: Str,
-  clock: playback,
+  clock: playback? = none,
   children: view(),
 ) {
-  <figure id={id} class="dark" on.mount={clock.watch(element)}>
+  <figure id={id} class="dark" on.mount={if clock is some(watcher) { watcher.watch(element) }}>
     <figcaption>
       <span class="number">{number}</span><b>{title}</b><span class="hint">{hint}</span>
     </figcaption>

@@ -25,3 +25,12 @@ pub view WhereTimeGoes() {
     </p>
   </section>
 }
+
+pub view ExactlyTheSame() {
+  <section class="prose">
+    <h2>"Not close. Identical."</h2>
+    <p>
+      "Machines still reach a step in different frames, and at different times by the clock. But give them the same inputs, count the same number of steps, and they agree to the last digit. That’s what makes a replay work, and what lets you see a player’s bug at your own desk."
+    </p>
+  </section>
+}

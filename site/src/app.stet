@@ -1,6 +1,7 @@
 // The essay, from top to bottom.
 import ./figures/books { Books, Setup }
 import ./figures/friction { Sliding }
+import ./figures/playground { Playground }
 import ./figures/rates { Rates }
 import ./figures/same_state { SameState }
 import ./figures/stutter { Stutter }
@@ -32,5 +33,7 @@ view Page() {
     <Books setup={edit @setup}/>
     <ending.ExactlyTheSame/>
     <SameState setup={@setup}/>
+    <ending.YourTurn/>
+    <Playground/>
   </main>
 }

@@ -8,9 +8,9 @@ import ./words
 const rest = 900.0
 
 // Loops from 0 to `duration`, at `1 / slowdown` of real speed, while its figure is on the screen.
-pub helper playback(duration: Time, slowdown: Int) {
+pub helper playback(duration: Time, slowdown: Int, starts_slow: Bool = true) {
   pub var is_playing = not Window.matches_media("(prefers-reduced-motion: reduce)")
-  pub var is_slow = true
+  pub var is_slow = starts_slow
   var is_on_screen = false
 
   // This goes on past the end during the rest.
@@ -29,6 +29,11 @@ pub helper playback(duration: Time, slowdown: Int) {
   pub fn toggle() {
     if not @is_playing and @now == duration { @position = 0.0 }
     @is_playing = not @is_playing
+  }
+
+  pub fn restart() {
+    @position = 0.0
+    @is_playing = true
   }
 
   pub fn toggle_speed() { @is_slow = not @is_slow }

@@ -39,15 +39,25 @@ pub fn scene(presses: [Time]) -> Scene {
 
 pub type Outcome = finished | fell | out_of_time
 
-// How a run ends, and when and where the machine shows that.
-pub data Ending { outcome: Outcome, time: Time, at: Point }
+// How and where a run ends, what it skipped on the way, and when the machine shows the end.
+pub data Ending { outcome: Outcome, at: Point, skips: Int, time: Time }
 
+// This goes by the update that decided the run. A slow machine may have run a few more before its
+// next picture, and going by those would make equal runs look different.
 pub fn ending(run: Run) -> Ending {
-  for picture in run.pictures {
-    (time, at) = (picture.time, run.states[picture.updates].at)
-    if at.y < lost_depth { return Ending { outcome: :fell, time, at } }
-    if at.x >= finish_line and at.y >= 0 { return Ending { outcome: :finished, time, at } }
+  decided = run.states.find_where(state => outcome_at(state.at) is not none)
+  last = decided else run.states.size - 1
+  at = run.states[last].at
+  shown = run.pictures.first_where(picture => picture.updates >= last)
+  Ending {
+    outcome: outcome_at(at) else :out_of_time,
+    at,
+    skips: run.states[..last + 1].sum(state => state.skips.size),
+    time: shown?.time else panic("every update is followed by a picture"),
   }
+}
 
-  Ending { outcome: :out_of_time, time: time_limit, at: run.last_state().at }
+fn outcome_at(at: Point) -> Outcome? {
+  if at.y < lost_depth { return :fell }
+  if at.x >= finish_line and at.y >= 0 { :finished } else { none }
 }

@@ -9,6 +9,10 @@ test "the designer's run works on two machines, and with the cures on all four" 
   expect outcomes(designers_presses, Cure.all) == List.filled(4, Outcome.finished)
 }
 
+test "the essay's dare can be done: a later third jump gets all four home with no cures" {
+  expect outcomes([18_500, 32_000, 47_500], []) == List.filled(4, Outcome.finished)
+}
+
 test "without a jump she falls in the gap, and after just one she's left at the hurdle" {
   expect outcomes([], Cure.all) == List.filled(4, Outcome.fell)
   expect outcomes(designers_presses[..1], Cure.all) == List.filled(4, Outcome.out_of_time)
@@ -25,7 +29,7 @@ test "with the cures, any play ends the same way everywhere, and skips nothing" 
   trials = cures.trials_with(Cure.all, scene(presses), time_limit)
   for trial in trials {
     expect trial.run.states == trials[0].run.states and trial.run.skip_count() == 0
-    expect ending(trial.run).outcome == ending(trials[0].run).outcome
+    expect Ending { ..ending(trial.run), time: 0 } == Ending { ..ending(trials[0].run), time: 0 }
   }
 }
 

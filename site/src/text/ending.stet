@@ -34,3 +34,12 @@ pub view ExactlyTheSame() {
     </p>
   </section>
 }
+
+pub view YourTurn() {
+  <section class="prose">
+    <h2>"Your turn"</h2>
+    <p>
+      "Pip runs by herself, and all four machines share your one button. Try to get every one of them to the flag with no cures on. Your presses are recorded, so afterward you can flip the switches, and watch the very same run turn out differently."
+    </p>
+  </section>
+}

@@ -43,7 +43,7 @@ pub view ThinWalls() {
       " a frame inside something. If one dot falls before a wall and the next falls after it, the answer is no both times."
     </p>
     <p>
-      "Programmers call this tunneling. Once a frame’s move is longer than the wall is thick, it comes down to where the dots happen to land. Slide the wall a few centimeters, and the bug moves to a different machine."
+      "Programmers call this tunneling. Once a frame’s move is longer than the wall is thick, it comes down to where the dots happen to land. Slide the wall a little, and the bug moves to a different machine."
     </p>
   </section>
 }

@@ -1,0 +1,53 @@
+// The pictures of the playable level.
+import ../parts/scenery { Backdrop, Goal, Pip, SkipFlags, Solids, Trail, across }
+import ../rules/course
+import ../rules/machines { Trial }
+import ../rules/physics { Scene }
+import ../rules/units { Time, meter }
+
+// In centimeters.
+const level_left = -400
+const level_width = 4800
+const camera_width = 1300
+const camera_lead = 350.0
+
+// The camera follows the fastest machine that hasn't fallen, or else the one that got furthest.
+fn camera_left(trials: [Trial], time: Time) -> F64 {
+  places = trials.map(trial => trial.run.picture_at(time).at)
+  followed = places.first_where(at => at.y > -meter)
+    else places.max_by(at => at.x)
+    else panic("there are machines to follow")
+  min(across(followed.x) - camera_lead, F64(level_left + level_width - camera_width))
+}
+
+// The trails would give away what's coming, so they can be left out.
+pub view Level(scene: Scene, trials: [Trial], time: Time, has_trails: Bool) {
+  live left = camera_left(trials, time)
+
+  <svg
+    class="drawing camera"
+    viewBox="{@left} -410 {camera_width} 490"
+    role="img"
+    aria-label="The level, with a Pip for each machine"
+  >
+    <Backdrop left={level_left} right={level_left + level_width}/>
+    <Contents scene={scene} trials={trials} time={time} has_trails={has_trails}/>
+  </svg>
+  <svg class="drawing overview" viewBox="{level_left} -400 {level_width} 490" aria-hidden="true">
+    <rect class="lens" x={@left} y="-400" width={camera_width} height="490"/>
+    <Contents scene={scene} trials={trials} time={time} has_trails={has_trails}/>
+  </svg>
+}
+
+view Contents(scene: Scene, trials: [Trial], time: Time, has_trails: Bool) {
+  <Solids solids={scene.solids}/>
+  <Goal x={course.finish_line}/>
+  for trial in trials if has_trails {
+    <g class="machine-{trial.machine.name}"><Trail run={trial.run}/><SkipFlags run={trial.run}/></g>
+  }
+  for trial in trials {
+    <g class="runner machine-{trial.machine.name}">
+      <Pip scene={scene} run={trial.run} time={time}/>
+    </g>
+  }
+}

@@ -1,0 +1,88 @@
+import test_tabs { BrowserTab, css, wait }
+import ../helpers { open_still, pip_in }
+
+with test_tabs
+
+const flag = "Reaches the flag"
+
+fn verdicts(tab: BrowserTab) -> List<Text> { tab.texts(css("#playground .verdict")) }
+fn hint(tab: BrowserTab) -> Text { tab.texts(css("#playground .hint"))[0] }
+fn switch(cure: Str) -> Text { css("#playground [name={cure}]") }
+fn gaming_pip(tab: BrowserTab) -> (Int, Int) { pip_in(tab, ".camera .runner.machine-gaming") }
+
+// Fewer frames make the test quicker. The machines that the page simulates don't depend on them.
+fn open_level() -> BrowserTab {
+  tab = open_still()
+  tab.set_frame_rate(20)
+  tab
+}
+
+test "the designer's run fails on the slow machines until fixed steps are on" {
+  tab = open_level()
+  expect verdicts(tab).map(verdict => verdict.first_bytes(11))
+    == ["Reaches the", "Reaches the", "Falls at 27", "Falls at 27"]
+  expect tab.texts(css("#playground .detail"))[2..]
+    == ["Went through nothing", "Went through 1 solid"]
+  expect tab.count(css(".camera .skip")) == 1
+  tab.click(switch("fixed_steps"))
+  expect verdicts(tab) == [flag, flag, flag, flag]
+}
+
+test "Space, the button and the level each make a jump, and three good ones reach the flag" {
+  tab = open_level()
+  tab.click(switch("fixed_steps"))
+  tab.click("Play it yourself")
+  expect verdicts(tab) == List.filled(4, Text("Running…")) and tab.count(css(".camera .trail")) == 0
+  wait(1900ms)
+  tab.press("space")
+  wait(1350ms)
+  tab.click(css(".camera"))
+  expect tab.is_focused("Jump")
+  wait(1500ms)
+  tab.click("Jump")
+  wait(3600ms)
+  expect hint(tab).starts_with("This is a replay of your run")
+  expect verdicts(tab) == [flag, flag, flag, flag] and tab.count(css(".camera .trail")) == 4
+}
+
+test "a run with no jumps falls in the gap, and a late press leaves its replay alone" {
+  tab = open_level()
+  tab.click("Play it yourself")
+  wait(2600ms)
+  fallen = verdicts(tab)
+
+  // She's a meter down about 0.32 s after her first frame beyond the edge, which is at 10 m.
+  expect fallen == ["11.63", "11.67", "11.67", "12.00"].map(meters => "Falls at {meters} m")
+  wait(2s)
+  tab.press("space")
+  tab.click(css(".camera"))
+  expect verdicts(tab) == fallen and hint(tab).starts_with("This is a replay of your run")
+}
+
+test "starting over forgets the presses so far, and holding Space doesn't jump again" {
+  tab = open_level()
+  tab.click("Play it yourself")
+  tab.key_down("space")
+  wait(400ms)
+  expect gaming_pip(tab).1 > 150
+  wait(700ms)
+  tab.key_repeat("space")
+  tab.key_up("space")
+  wait(300ms)
+  expect gaming_pip(tab).1 == 0
+
+  tab.click("Start over")
+  wait(400ms)
+  expect gaming_pip(tab).0 < 250 and gaming_pip(tab).1 == 0
+}
+
+test "a run waits while the tab is hidden" {
+  tab = open_level()
+  tab.click("Play it yourself")
+  wait(500ms)
+  tab.hide()
+  wait(1m)
+  tab.show()
+  wait(100ms)
+  expect gaming_pip(tab).0 < 400 and verdicts(tab)[0] == "Running…"
+}

@@ -43,7 +43,8 @@ main { max-width: 66rem; margin: 0 auto; padding: 0 1.5rem 5rem }
 .prose { max-width: 40rem; margin: 3rem auto 2rem; font: 1.19rem/1.6 var(--font-serif) }
 .prose p { margin: 0 0 1em }
 .prose h2 { margin: 0 0 0.6em; font: 700 1.9rem/1.15 var(--font-serif); letter-spacing: -0.01em }
-.prose code { font: 0.84em var(--font-code) }
+.prose code { padding: 0; background: none; font: 0.84em var(--font-code) }
+.prose.colophon { margin-top: 4rem; color: var(--aside); font-size: 0.95rem }
 
 pre {
   margin: 0 0 1.2em;

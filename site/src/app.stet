@@ -7,6 +7,7 @@ import ./figures/same_state { SameState }
 import ./figures/stutter { Stutter }
 import ./figures/wall { Wall }
 import ./text/ending
+import ./text/field_guide { FieldGuide }
 import ./text/problems
 import ./text/tour { Tour }
 
@@ -35,5 +36,7 @@ view Page() {
     <SameState setup={@setup}/>
     <ending.YourTurn/>
     <Playground/>
+    <FieldGuide/>
+    <ending.Colophon/>
   </main>
 }

@@ -43,3 +43,11 @@ pub view YourTurn() {
     </p>
   </section>
 }
+
+pub view Colophon() {
+  <footer class="prose colophon">
+    <p>
+      "Nothing in these figures is drawn by hand. Each one runs the same small engine, in whole numbers, on pretend machines whose frames have nothing to do with your own screen’s. Gravity is 20 m/s², since real gravity feels floaty. A real engine has floating point to worry about too, if its runs must match across different processors."
+    </p>
+  </footer>
+}

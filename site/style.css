@@ -66,6 +66,10 @@ pre {
 .drawing { display: block; width: 100%; height: auto; font-size: 11px; user-select: none }
 .drawing text { fill: var(--dim) }
 
+/* A table takes the color of whatever it's on. */
+main tr { --row-background: transparent }
+main :is(#same, .guide) th { background: none }
+
 .controls { display: flex; flex-wrap: wrap; align-items: end; gap: 1rem 2rem; padding: 1rem 1.25rem }
 
 @media (max-width: 700px) {

@@ -11,6 +11,7 @@
 }
 
 .panel :global(.drawing) { font-size: 19px; --dot-width: 4.5 }
+.panel :global(.unit) { display: none }
 .heading { display: flex; justify-content: space-between; align-items: center; padding: 0.55rem 0.7rem }
 .finding { margin: 0; padding: 0.45rem 0.7rem; background: var(--panel); font-size: 0.9rem }
 

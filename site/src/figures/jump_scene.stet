@@ -18,7 +18,7 @@ view JumpScenery() {
   <Backdrop left={left} right={left + width}/>
   <Solids solids={jump.scene.solids}/>
   <Curve points={true_curve}/>
-  <text x="170" y="-186" text-anchor="end">"the true curve"</text>
+  <text x="325" y="-196">"the true curve"</text>
 }
 
 // The machines' jumps, one over another.

@@ -9,7 +9,7 @@ import ../rules/units { Time, meter }
 const level_left = -400
 const level_width = 4800
 const camera_width = 1300
-const camera_lead = 350.0
+const camera_lead = 230.0
 
 // The camera follows the fastest machine that hasn't fallen, or else the one that got furthest.
 fn camera_left(trials: [Trial], time: Time) -> F64 {

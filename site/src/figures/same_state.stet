@@ -52,7 +52,7 @@ pub view SameState(setup: Setup) {
     <div class="controls">
       <Slider label="After step number" unit="" least={1} most={@last_step} number={edit @step}/>
     </div>
-    <data_table.Table table={@table} label="Each machine’s state" cards={false} class="states"/>
+    <data_table.Table table={@table} label="Each machine’s state" class="states"/>
   </Figure>
 }
 

@@ -10,7 +10,7 @@
   stroke-linejoin: round;
 }
 
-.stars, .curve, .trail, .dots, .skipping, .skip { vector-effect: non-scaling-stroke }
+.curve, .trail, .dots, .skipping, .skip { vector-effect: non-scaling-stroke }
 .stars { stroke: #575c99; stroke-width: 2 }
 .curve { stroke: white; stroke-width: 1.5; stroke-dasharray: 5 5 }
 .trail { stroke: var(--ink); stroke-width: var(--trail-width, 1.5); opacity: 0.75 }

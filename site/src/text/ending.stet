@@ -7,7 +7,7 @@ const fixed_update = """
       update(step)
       carried -= step
     drop any whole steps that are left
-    draw, carried / step of the way between states
+    draw, blended by carried / step
   """
 
 pub view WhereTimeGoes() {
@@ -47,7 +47,7 @@ pub view YourTurn() {
 pub view Colophon() {
   <footer class="prose colophon">
     <p>
-      "Nothing in these figures is drawn by hand. Each one runs the same small engine, in whole numbers, on pretend machines whose frames have nothing to do with your own screen’s. Gravity is 20 m/s², since real gravity feels floaty. A real engine has floating point to worry about too, if its runs must match across different processors."
+      "No path in these figures is drawn by hand. Each figure runs the same small engine, in whole numbers, on pretend machines whose frames have nothing to do with your own screen’s. Gravity is 20 m/s², since real gravity feels floaty. A real engine has floating point to worry about too, if its runs must match across different processors."
     </p>
   </footer>
 }

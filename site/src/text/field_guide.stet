@@ -34,7 +34,7 @@ const entries: List<Entry> = [
     report: "“It goes into slow motion.”",
     cause: "Time is being dropped.",
     cure: "A higher step limit",
-    price: "Bad frames get longer.",
+    price: "Bad frames get longer still.",
   },
 ]
 

@@ -4,7 +4,7 @@ const plain_update = """
   every frame:
     climb    -= gravity × frame_length
     position += velocity × frame_length
-    if position is inside something: back out of it
+    if inside something: back out
   """
 
 pub view Flipbook() {

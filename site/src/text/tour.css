@@ -27,6 +27,7 @@ p { margin: 0 0 1em }
 @media (max-width: 900px) and (orientation: portrait) {
   .tour { display: block; margin-top: 3rem; --lead: 30vh }
   .pinned { top: 0; z-index: 1; margin-bottom: 1.5rem }
+  .pinned :global(.hint) { display: none }
   .stop, .stop:last-child { min-height: 0; padding-bottom: 4rem; font-size: 1.05rem }
 }
 

@@ -92,3 +92,11 @@ test "the arrow keys move the handle, and with Shift they choose another boundar
   tab.press("left")
   expect readouts(tab)[1] == "160.0 ms"
 }
+
+test "a press on the edge of the handle takes the handle, and one further off takes a boundary" {
+  tab = open_still()
+  drag_boundary(tab, "#stutter", 272.0, 362.0)
+  expect tab.texts(css("#stutter .length")) == ["150.0 ms"]
+  drag_boundary(tab, "#stutter", 903.0, 1003.0)
+  expect tab.texts(css("#stutter .length")) == ["150.0 ms", "116.7 ms"]
+}

@@ -5,6 +5,9 @@ import ./words
 
 const key_step: Time = 10 * millisecond
 
+// The handle's knob is wider than a frame, so a press this many pixels from it still means it.
+const handle_reach = 14.0
+
 // Each move of a drag starts again from `before`, so going back restores what was swallowed.
 data Grab { pointer: Int, before: Frames, boundary: Time, grabbed_at: Time }
 
@@ -31,7 +34,8 @@ pub view FrameStrip(edit frames: Frames, on.settle, children: view()) {
   fn start(event: PointerEvent) {
     if event.button != 0 or @grab is not none { return }
     grabbed_at = time_under(event)
-    boundary = @frames.nearest(grabbed_at) else return
+    is_on_handle = (event.x - event.width * share(@held, @frames) / 100.0).abs() <= handle_reach
+    boundary = if is_on_handle { @held } else { @frames.nearest(grabbed_at) else return }
     @grab = Grab { pointer: event.id, before: @frames, boundary, grabbed_at }
     @chosen = boundary
   }

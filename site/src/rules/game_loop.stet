@@ -16,6 +16,11 @@ pub data FixedRun { run: Run, ledgers: List<Ledger> }
 
 // One update for each frame, as long as that frame was.
 pub fn run_per_frame(scene: Scene, frames: Frames, check: Check) -> Run {
+  claim result.states.size == frames.boundaries.size and result.states[0] == scene.first_state()
+  claim every frame in 0..frames.count() {
+    result.states[frame + 1] == scene.update(result.states[frame], frames.length(frame), check)
+  }
+
   var states: List<State> = [scene.first_state()]
   for frame in 0..frames.count() {
     states.push(scene.update(states[frame], frames.length(frame), check))

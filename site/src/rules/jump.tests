@@ -1,3 +1,4 @@
+import ./cures { Cure }
 import ./frames { Frames }
 import ./machines
 
@@ -29,4 +30,24 @@ test "where a stutter comes decides what goes wrong" {
   expect stuttered(610, 700) == :through_ledge
   expect stuttered(410, 1000) == :through_floor
   expect stuttered(1010, 1190) == :landed
+}
+
+type Millisecond = Int where 0 <= it <= 1200
+
+test "however the frames are dragged, the verdict agrees with where she ends up" (
+  drags: List<(Millisecond, Millisecond)>,
+) {
+  var frames = stutter(200, 260)
+  for (from, to) in drags {
+    boundary = frames.nearest(from * millisecond) else panic("a drag leaves a boundary")
+    frames = frames.dragged(boundary, frames.within_reach(to * millisecond))
+  }
+
+  plain = game_loop.run_per_frame(scene, frames, :end_point)
+  expect (outcome(plain) == :through_floor) == (plain.last_state().at.y <= floor.bottom)
+  expect peak(plain) <= true_peak
+
+  // With the cures, a stutter can only make her late.
+  cured = cures.run_with(Cure.all, scene, frames)
+  expect outcome(cured) == :landed or (outcome(cured) == :unfinished and cured.states.size < 32)
 }

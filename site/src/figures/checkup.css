@@ -30,7 +30,7 @@
 .move.still { fill: var(--warn); opacity: 1 }
 .move.current { fill: white; opacity: 1 }
 
-@media (max-width: 700px) {
+@media (max-width: 700px), (max-height: 620px) {
   .panels { gap: 0.3rem; padding: 0 0.3rem 0.3rem }
   .panel :global(.drawing) { font-size: 30px; --dot-width: 2.5 }
   .heading { flex-direction: column; align-items: start; padding: 0.25rem 0.4rem; font-size: 0.78rem }

@@ -34,5 +34,6 @@ p { margin: 0 0 1em }
 @media (max-height: 620px) and (orientation: landscape) {
   .tour { grid-template-columns: 1fr min(60%, 125vh); gap: 1.5rem }
   .pinned { top: 0; max-height: 100vh; overflow-y: auto }
+  .pinned :global(figcaption) { display: none }
   .stop { padding-bottom: 2rem }
 }

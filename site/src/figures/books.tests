@@ -1,5 +1,5 @@
 import test_tabs { BrowserTab, css }
-import ../helpers { drag_boundary, open_still, points_of }
+import ../helpers { drag_boundary, open_still, pip_in, points_of }
 
 with test_tabs
 
@@ -16,6 +16,9 @@ test "the books follow the clock, through a stutter that drops four steps" {
   ]
   seek(tab, 35)
   expect books(tab) == ["33.3 ms", "20.0 ms", "13.3 ms", "0.0 ms"]
+
+  // She's drawn 13.3 / 20 of the way through her first step, which goes to (12, 16.8).
+  expect pip_in(tab, "#books") == (8, 11)
   seek(tab, 385)
   expect books(tab) == ["200.0 ms", "200.0 ms", "0.0 ms", "0.0 ms"]
   seek(tab, 390)
@@ -50,7 +53,9 @@ test "a higher limit drops nothing, a longer step changes the jump, and Reset un
   expect books(tab) == ["1200.0 ms", "1200.0 ms", "0.0 ms", "0.0 ms"]
   tab.type("Length of a step", "35")
   expect books(tab) == ["1200.0 ms", "1190.0 ms", "10.0 ms", "0.0 ms"]
-  expect tab.has_text(css("#books .story"), "Misses the ledge.")
+  expect tab.texts(css("#books .story")) == [
+    "The longest frame takes 190.0 ms, and is handed 25.0 ms. It runs 6 steps, drops 0.0 ms and carries 5.0 ms over. Misses the ledge.",
+  ]
   tab.click(css("#books button", text: "Reset"))
   expect books(tab)[3] == "80.0 ms" and tab.value("Length of a step") == "20"
 }

@@ -1,5 +1,5 @@
 import test_tabs { BrowserTab, css, wait }
-import ../helpers { open_still, pip_in }
+import ../helpers { attribute_of, open_still, pip_in }
 
 with test_tabs
 
@@ -85,4 +85,12 @@ test "a run waits while the tab is hidden" {
   tab.show()
   wait(100ms)
   expect gaming_pip(tab).0 < 400 and verdicts(tab)[0] == "Running…"
+}
+
+test "the camera stays with a machine that's still running, after the others have fallen" {
+  tab = open_level()
+  tab.type(css("#playground [aria-label=Time]"), "62000")
+  (left, _) = attribute_of(tab, ".camera", "viewBox").cut(' ')
+  expect left.to_float().map(x => x.round() + 230.0) == F64(gaming_pip(tab).0)
+  expect pip_in(tab, ".camera .runner.machine-laptop").1 < -100
 }

@@ -1,5 +1,5 @@
 import test_tabs { css, open_tab, wait }
-import ../helpers { number_of, open_still, pip_in, points_of }
+import ../helpers { attribute_of, number_of, open_still, pip_in, points_of }
 
 with test_tabs
 
@@ -18,6 +18,7 @@ test "the trails and the true curve go where the formulas say" {
   expect points_of(tab, "#rates .machine-laptop .trail")[..4]
     == [(0, 0), (40, 50), (80, 91), (120, 123)]
   expect points_of(tab, "#rates .machine-handheld .trail")[6] == (120, 129)
+  expect attribute_of(tab, "#rates .machine-laptop .dots", "d").starts_with("M0,0h0M39.96,-49.74h0")
   expect points_of(tab, "#rates .curve")[100] == (120, 136)
 }
 

@@ -1,5 +1,5 @@
 import test_tabs { BrowserTab, css }
-import ../helpers { drag_boundary, open_still, point_at_time, points_of }
+import ../helpers { attribute_of, drag_boundary, open_still, point_at_time, points_of }
 
 with test_tabs
 
@@ -99,4 +99,14 @@ test "a press on the edge of the handle takes the handle, and one further off ta
   expect tab.texts(css("#stutter .length")) == ["150.0 ms"]
   drag_boundary(tab, "#stutter", 903.0, 1003.0)
   expect tab.texts(css("#stutter .length")) == ["150.0 ms", "116.7 ms"]
+}
+
+// The first frame is 16.6 ms, and takes her 9.96 cm along and 14.06 cm up.
+test "the scene lines up with the strip, and a thread joins each boundary to its dot" {
+  tab = open_still()
+  band = tab.bounding_box(css("#stutter svg .stutter"))
+  frame = tab.bounding_box(css("#stutter .frame.stutter"))
+  expect (band.x - frame.x).abs() < 1.0 and (band.width - frame.width).abs() < 1.0
+  threads = attribute_of(tab, "#stutter .threads", "d")
+  expect threads.starts_with("M0,80L0,0M9.96,80L9.96,-14.06M")
 }

@@ -58,6 +58,11 @@ test "the bars are a step high without blending, and a frame high with it" {
   expect number_of(tab, ".move:nth-of-type(3)", "height").round() == 132.0
   tab.click(switch("blending"))
   expect number_of(tab, ".move:nth-of-type(3)", "height").round() == 110.0
+
+  // The bars begin with the third frame, which ends at 50 ms.
+  tab.type(css("#checkup [aria-label=Time]"), "500")
+  expect tab.count(css(".move.current")) == 1
+  expect number_of(tab, ".move.current", "x") == 22.0
 }
 
 test "the reader's switches last until the next stop, and blending goes off with fixed steps" {

@@ -63,6 +63,8 @@ pub fn run_fixed(
   var ledgers: List<Ledger> = [ledger]
   for frame in 0..frames.count() {
     invariant ledgers.size == frame + 1 and ledgers[frame] == ledger
+
+    // The game has run just the steps that the books count.
     invariant states.size == ledger.steps + 1
 
     done = ledger.steps

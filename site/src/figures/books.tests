@@ -59,3 +59,11 @@ test "a higher limit drops nothing, a longer step changes the jump, and Reset un
   tab.click(css("#books button", text: "Reset"))
   expect books(tab)[3] == "80.0 ms" and tab.value("Length of a step") == "20"
 }
+
+// With steps this long she comes down 35 cm in one of them, and the floor is only 30 cm thick.
+test "swept checks are on, so long steps miss the ledge and don't go through the floor" {
+  tab = open_still()
+  tab.type("Length of a step", "40")
+  expect tab.texts(css("#books .verdict")) == ["Misses the ledge."]
+  expect tab.count(css("#books .skip")) == 0 and pip_in(tab, "#books").1 == 0
+}

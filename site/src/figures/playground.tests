@@ -1,14 +1,27 @@
 import test_tabs { BrowserTab, css, wait }
-import ../helpers { attribute_of, open_still, pip_in }
+import ../helpers { attribute_of, open_still, pip_in, points_of }
+import ../rules/machines { Machine }
 
 with test_tabs
 
 const flag = "Reaches the flag"
+const nothing_skipped = List.filled(4, Text("Went through nothing"))
 
 fn verdicts(tab: BrowserTab) -> List<Text> { tab.texts(css("#playground .verdict")) }
+fn details(tab: BrowserTab) -> List<Text> { tab.texts(css("#playground .detail")) }
 fn hint(tab: BrowserTab) -> Text { tab.texts(css("#playground .hint"))[0] }
 fn switch(cure: Str) -> Text { css("#playground [name={cure}]") }
 fn gaming_pip(tab: BrowserTab) -> (Int, Int) { pip_in(tab, ".camera .runner.machine-gaming") }
+
+fn laptop_trail(tab: BrowserTab) -> List<(Int, Int)> {
+  points_of(tab, ".camera .machine-laptop .trail")
+}
+
+fn seek(tab: BrowserTab, ms: Int) { tab.type(css("#playground [aria-label=Time]"), "{ms * 10}") }
+
+fn places_across(tab: BrowserTab) -> List<Int> {
+  Machine.all.map(machine => pip_in(tab, ".camera .runner.machine-{machine.name}").0)
+}
 
 // Fewer frames make the test quicker. The machines that the page simulates don't depend on them.
 fn open_level() -> BrowserTab {
@@ -21,11 +34,32 @@ test "the designer's run fails on the slow machines until fixed steps are on" {
   tab = open_level()
   expect verdicts(tab).map(verdict => verdict.first_bytes(11))
     == ["Reaches the", "Reaches the", "Falls at 27", "Falls at 27"]
-  expect tab.texts(css("#playground .detail"))[2..]
-    == ["Went through nothing", "Went through 1 solid"]
+  expect details(tab)[2..] == ["Went through nothing", "Went through 1 solid"]
   expect tab.count(css(".camera .skip")) == 1
   tab.click(switch("fixed_steps"))
   expect verdicts(tab) == [flag, flag, flag, flag]
+}
+
+test "swept checks alone keep the laptop out of the ledge, and it still falls" {
+  tab = open_level()
+  tab.click(switch("sweeping"))
+  expect verdicts(tab)[..2] == [flag, flag] and verdicts(tab)[3] == "Falls at 27.33 m"
+  expect details(tab) == nothing_skipped and tab.count(css(".camera .skip")) == 0
+}
+
+// A step of 20 ms takes her 10 cm. At 1,060 ms the machines are showing the frames that ended at
+// 1,055.5, 1,050, 1,033.3 and 1,000 ms, and blending draws her where she was 20 ms before those.
+test "blending moves each machine's Pip back between her last two steps, and changes no result" {
+  tab = open_level()
+  tab.click(switch("fixed_steps"))
+  seek(tab, 1060)
+  expect places_across(tab) == [520, 520, 510, 500]
+  (results, trail) = (verdicts(tab) + details(tab), laptop_trail(tab))
+
+  tab.click(switch("blending"))
+  seek(tab, 1060)
+  expect places_across(tab) == [518, 515, 507, 490]
+  expect verdicts(tab) + details(tab) == results and laptop_trail(tab) == trail
 }
 
 test "Space, the button and the level each make a jump, and three good ones reach the flag" {
@@ -89,7 +123,7 @@ test "a run waits while the tab is hidden" {
 
 test "the camera stays with a machine that's still running, after the others have fallen" {
   tab = open_level()
-  tab.type(css("#playground [aria-label=Time]"), "62000")
+  seek(tab, 6200)
   (left, _) = attribute_of(tab, ".camera", "viewBox").cut(' ')
   expect left.to_float().map(x => x.round() + 230.0) == F64(gaming_pip(tab).0)
   expect pip_in(tab, ".camera .runner.machine-laptop").1 < -100

@@ -17,6 +17,34 @@ test "every machine has the same state after a step, though each gets there at i
   ]
 }
 
+// With one step a frame, only the gaming PC and the desk can keep up. The reader's frames reach the
+// stutter's end with 11 steps, and by then have used 13 frames.
+test "every machine keeps to the step limit, which makes the slow ones late and changes no state" {
+  tab = open_still()
+  tab.type("Most steps in a frame", "1")
+  expect rows(tab) == [
+    "Gaming PC, 144 fps 49 340.2 ms 2.0400000 m 1.7680000 m 2.000 m/s",
+    "Designer’s desk, 60 fps 21 350.0 ms 2.0400000 m 1.7680000 m 2.000 m/s",
+    "Handheld, 30 fps 17 566.6 ms 2.0400000 m 1.7680000 m 2.000 m/s",
+    "Tired laptop, 15 fps 17 1133.3 ms 2.0400000 m 1.7680000 m 2.000 m/s",
+    "Your frames, from above 20 500.0 ms 2.0400000 m 1.7680000 m 2.000 m/s",
+  ]
+}
+
+// Ten steps of 30 ms leave her 0.3 · (8.8 − 3.3) m up.
+test "every machine takes steps of the reader's length" {
+  tab = open_still()
+  tab.type("Length of a step", "30")
+  tab.type("After step number", "10")
+  expect rows(tab) == [
+    "Gaming PC, 144 fps 44 305.5 ms 1.8000000 m 1.6500000 m 2.800 m/s",
+    "Designer’s desk, 60 fps 18 300.0 ms 1.8000000 m 1.6500000 m 2.800 m/s",
+    "Handheld, 30 fps 9 300.0 ms 1.8000000 m 1.6500000 m 2.800 m/s",
+    "Tired laptop, 15 fps 5 333.3 ms 1.8000000 m 1.6500000 m 2.800 m/s",
+    "Your frames, from above 13 390.0 ms 1.8000000 m 1.6500000 m 2.800 m/s",
+  ]
+}
+
 test "a machine that dropped too much time hasn't reached a late step" {
   tab = open_still()
   drag_boundary(tab, "#books", 390.0, 1000.0)

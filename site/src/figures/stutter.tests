@@ -1,5 +1,5 @@
 import test_tabs { BrowserTab, css }
-import ../helpers { attribute_of, drag_boundary, open_still, point_at_time, points_of }
+import ../helpers { attribute_of, drag_boundary, number_of, open_still, point_at_time, points_of }
 
 with test_tabs
 
@@ -10,6 +10,12 @@ const reset = css("#stutter button", text: "Reset")
 const at_first: List<Text> = ["Lands on the ledge", "60.0 ms", "58 fps", "10 cm"]
 
 fn readouts(tab: BrowserTab) -> List<Text> { tab.texts(css("#stutter dd")) }
+
+// Where the nth ring is, in whole centimeters across and up.
+fn ring(tab: BrowserTab, n: Int) -> (F64, F64) {
+  circle = "#stutter .skip:nth-of-type({n})"
+  (number_of(tab, circle, "cx").round(), -number_of(tab, circle, "cy").round())
+}
 
 test "the figure starts with a small stutter that does no harm" {
   tab = open_still()
@@ -41,6 +47,18 @@ test "each ‘show me’ does what it says, and doesn't count as the reader's ow
   expect readouts(tab)[0] == "Falls through the floor"
   expect tab.count(css("#stutter .done")) == 0
   expect tab.attribute(strip, "aria-valuetext") == "at 770.0 ms"
+}
+
+// That frame goes from (360, 158) to (540, −118). The ledge is from 125 to 155 cm up, and the floor
+// from −30 to 0.
+test "a move through both the ledge and the floor has a ring in the middle of each" {
+  tab = open_still()
+  tab.click("Show me how to go through the ledge")
+  drag_boundary(tab, "#stutter", 750.0, 900.0)
+  expect tab.texts(css("#stutter .length")) == ["300.0 ms"]
+  expect points_of(tab, "#stutter .skipping") == [(360, 158), (540, -118)]
+  expect tab.count(css("#stutter .skip")) == 2
+  expect [1, 2].map(n => ring(tab, n)) == [(473.0, -15.0), (372.0, 140.0)]
 }
 
 test "a drag that comes back, or is given up with Escape, changes nothing" {

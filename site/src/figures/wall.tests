@@ -40,6 +40,17 @@ test "a thick wall and a slow dash are safe on all four" {
   expect tab.has_text(css("#wall small"), "Below 13 fps")
 }
 
+// At 100 fps a frame's move is just 18 cm, and at 101 fps some frames are still 10 ms long.
+test "a move that's exactly as long as the wall is thick isn't called safe" {
+  tab = open_still()
+  tab.type("Wall thickness", "18")
+  expect tab.has_text(css("#wall small"), "Below 102 fps")
+  tab.type(css("#wall .rates input"), "101")
+  expect verdicts(tab)[3] == "Stopped, by luck"
+  tab.type(css("#wall .rates input"), "102")
+  expect verdicts(tab)[3] == "Stopped"
+}
+
 // At 16 fps the fourth frame ends at 4.5 m, inside the wall. At 17 frames end at 4.24 and 5.29.
 test "each stripe has the outcome that the laptop gets at that rate" {
   tab = open_still()

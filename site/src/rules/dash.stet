@@ -1,4 +1,5 @@
 // A dash along the floor at a thin wall.
+import ./frames { Rate, longest_frame_at }
 import ./geometry { Point, Solid }
 import ./physics { Scene }
 import ./units { Time, centimeter, meter, meter_per_second, millisecond, second }
@@ -26,6 +27,12 @@ pub fn Dash.scene(self) -> Scene {
 // The lowest frame rate at which a frame's move is shorter than the wall is thick. Frames are
 // whole ticks, so it's the longest of them that counts.
 pub fn Dash.safe_rate(self) -> Int {
+  require @speed > 0 and @thickness > 0
+  claim every rate: Rate {
+    (rate >= result)
+      == (@speed * meter_per_second * longest_frame_at(rate) < @thickness * centimeter)
+  }
+
   longest_safe_frame = (@thickness * centimeter - 1) / (@speed * meter_per_second)
   second.ceil_div(longest_safe_frame)
 }

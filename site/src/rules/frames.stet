@@ -14,10 +14,15 @@ pub type Frames { pub readonly boundaries: List<Time> }
     every earlier in 0..later { @boundaries[earlier] < @boundaries[later] }
   }
 
+// Frames are whole ticks, so at a steady rate some may be a tick longer than others.
+pub spec fn longest_frame_at(rate: Int) -> Time { second.ceil_div(rate) }
+
 // Each boundary is rounded down to a tick, and the last frame is cut short if it has to be.
 pub fn Frames.steady(rate: Rate, duration: Time) -> Frames {
   require duration > 0
   claim result.duration() == duration
+  claim every i in 0..result.count() { result.boundaries[i] == i * second / rate }
+  claim every frame in 0..result.count() { result.length(frame) <= longest_frame_at(rate) }
 
   var boundaries: List<Time> = [0]
   while boundaries.size * second / rate < duration {

@@ -1,9 +1,9 @@
 // The two game loops that the essay compares. Each plays a scene through on one machine's frames.
 import ./frames { Frames }
 import ./geometry { Point }
-import ./ledger { Ledger, Stepping }
+import ./ledger { Ledger, Stepping, steps_between }
 import ./physics { Check, Scene, State }
-import ./units { Time }
+import ./units { Length, Time }
 
 // Where the character is drawn, from the frame boundary at `time` until the next one.
 pub data Picture { time: Time, at: Point, updates: Int }
@@ -14,12 +14,26 @@ pub data Run { states: List<State>, pictures: List<Picture> }
 // A run with fixed steps also has its books, as they stood at each boundary.
 pub data FixedRun { run: Run, ledgers: List<Ledger> }
 
+// Each boundary has a picture of the update that ends there.
+pub spec fn shows_each_update(run: Run, frames: Frames) -> Bool {
+  run.pictures.size == frames.boundaries.size
+    and run.states.size == frames.boundaries.size
+    and every i, picture in run.pictures {
+      picture.time == frames.boundaries[i]
+        and picture.time == run.states[i].time
+        and picture.updates == i
+        and picture.at == run.states[i].at
+    }
+}
+
 // One update for each frame, as long as that frame was.
 pub fn run_per_frame(scene: Scene, frames: Frames, check: Check) -> Run {
   claim result.states.size == frames.boundaries.size and result.states[0] == scene.first_state()
   claim every frame in 0..frames.count() {
     result.states[frame + 1] == scene.update(result.states[frame], frames.length(frame), check)
   }
+
+  claim shows_each_update(result, frames)
 
   var states: List<State> = [scene.first_state()]
   for frame in 0..frames.count() {
@@ -40,6 +54,34 @@ pub spec fn is_stepped(states: [State], scene: Scene, step: Time, check: Check) 
     and every n in 1..states.size { states[n] == scene.update(states[n - 1], step, check) }
 }
 
+// Each boundary has a picture, which counts the steps that have been run by then.
+pub spec fn is_paced(run: Run, frames: Frames, stepping: Stepping) -> Bool {
+  run.pictures.size == frames.boundaries.size
+    and run.pictures[0].updates == 0
+    and run.pictures[frames.count()].updates == run.states.size - 1
+    and every i, picture in run.pictures { picture.time == frames.boundaries[i] }
+    and every i in 1..run.pictures.size {
+      run.pictures[i].updates - run.pictures[i - 1].updates
+        == steps_between(stepping, frames.boundaries[i - 1], frames.boundaries[i])
+    }
+}
+
+// A picture is at its latest state. If it's blended, it's between that and the state before, as
+// far as the clock has got into the next step.
+pub spec fn is_placed(picture: Picture, states: [State], step: Time, is_blended: Bool) -> Bool {
+  if not 0 <= picture.updates < states.size { return false }
+  latest = states[picture.updates].at
+  if not is_blended or picture.updates == 0 { return picture.at == latest }
+  previous = states[picture.updates - 1].at
+  is_part_way(picture.at.x, previous.x, latest.x, picture.time % step, step)
+    and is_part_way(picture.at.y, previous.y, latest.y, picture.time % step, step)
+}
+
+// It's off by less than the smallest Length, and never outside the two.
+spec fn is_part_way(at: Length, from: Length, to: Length, part: Time, whole: Time) -> Bool {
+  -whole < (at - from) * whole - (to - from) * part < whole and min(from, to) <= at <= max(from, to)
+}
+
 // Each frame runs as many whole steps as the ledger says are due, which may be none.
 pub fn run_fixed(
   scene: Scene,
@@ -58,6 +100,13 @@ pub fn run_fixed(
 
   claim result.run.states.size == result.ledgers[frames.count()].steps + 1
 
+  // What's drawn agrees with the books and the states.
+  claim is_paced(result.run, frames, stepping)
+  claim every i, picture in result.run.pictures { picture.updates == result.ledgers[i].steps }
+  claim every picture in result.run.pictures {
+    is_placed(picture, result.run.states, stepping.step, is_blended)
+  }
+
   var ledger = Ledger(stepping)
   var states: List<State> = [scene.first_state()]
   var ledgers: List<Ledger> = [ledger]
@@ -66,6 +115,10 @@ pub fn run_fixed(
 
     // The game has run just the steps that the books count.
     invariant states.size == ledger.steps + 1
+    invariant every i in 1..ledgers.size {
+      ledgers[i].steps - ledgers[i - 1].steps
+        == steps_between(stepping, frames.boundaries[i - 1], frames.boundaries[i])
+    }
 
     done = ledger.steps
     due = ledger.enter(frames.length(frame))
@@ -103,6 +156,9 @@ pub proof fn same_state_at_any_frame_rate(
 }
 
 fn picture_of(states: [State], ledger: Ledger, is_blended: Bool) -> Picture {
+  claim result.time == ledger.elapsed and result.updates == ledger.steps
+  claim is_placed(result, states, ledger.stepping.step, is_blended)
+
   latest = states[ledger.steps].at
   previous = states[max(0, ledger.steps - 1)].at
   at = if is_blended { blend(previous, latest, ledger) } else { latest }
@@ -111,6 +167,9 @@ fn picture_of(states: [State], ledger: Ledger, is_blended: Bool) -> Picture {
 
 // The time that's carried over says how far the clock has got into the next step.
 fn blend(previous: Point, latest: Point, ledger: Ledger) -> Point {
+  claim is_part_way(result.x, previous.x, latest.x, ledger.carried, ledger.stepping.step)
+  claim is_part_way(result.y, previous.y, latest.y, ledger.carried, ledger.stepping.step)
+
   // Blending never guesses ahead of the simulation.
   claim min(previous.x, latest.x) <= result.x <= max(previous.x, latest.x)
   claim min(previous.y, latest.y) <= result.y <= max(previous.y, latest.y)

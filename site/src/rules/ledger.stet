@@ -15,6 +15,13 @@ pub type Ledger {
   claim @elapsed == @steps * @stepping.step + @carried + @dropped
   // The sum can't be made to balance by borrowing time, or by carrying a step that's due.
   claim @steps >= 0 and @dropped >= 0 and 0 <= @carried < @stepping.step
+  // Only whole steps are dropped, so what's carried depends on the clock alone.
+  claim @dropped % @stepping.step == 0 and @carried == @elapsed % @stepping.step
+
+// How many steps a frame runs: one for each that ends during it by the clock, up to the limit.
+pub spec fn steps_between(stepping: Stepping, from: Time, to: Time) -> Int {
+  min(to / stepping.step - from / stepping.step, stepping.most_steps)
+}
 
 pub fn Ledger.new(stepping: Stepping) -> Ledger { Ledger { stepping } }
 
@@ -29,6 +36,7 @@ pub fn Ledger.enter(edit self, frame: Time) -> Int {
   require frame >= 0
   claim @elapsed == old @elapsed + frame and @stepping == old @stepping
   claim @steps == old @steps + result and 0 <= result <= @stepping.most_steps
+  claim result == steps_between(@stepping, old @elapsed, @elapsed)
 
   // Time is dropped only by a frame that has run all the steps it may, and it never comes back.
   claim @dropped == old @dropped

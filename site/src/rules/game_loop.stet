@@ -9,10 +9,24 @@ import ./units { Length, Time }
 pub data Picture { time: Time, at: Point, updates: Int }
 
 // `states[n]` is the game after n updates, and `pictures[i]` is drawn at boundary i.
-pub data Run { states: List<State>, pictures: List<Picture> }
+pub type Run { pub readonly states: List<State>, pub readonly pictures: List<Picture> }
+  claim @pictures.size > 0 and @pictures[0].time == 0
+  claim every later in 0..@pictures.size {
+    every earlier in 0..later { @pictures[earlier].time < @pictures[later].time }
+  }
 
 // A run with fixed steps also has its books, as they stood at each boundary.
-pub data FixedRun { run: Run, ledgers: List<Ledger> }
+pub type FixedRun { pub readonly run: Run, pub readonly ledgers: List<Ledger> }
+  claim @ledgers.size == @run.pictures.size
+  claim every i, ledger in @ledgers {
+    ledger.elapsed == @run.pictures[i].time
+      and ledger.steps == @run.pictures[i].updates
+      and ledger.stepping == @ledgers[0].stepping
+  }
+  // Neither a step nor dropped time is ever taken back.
+  claim every i in 1..@ledgers.size {
+    @ledgers[i - 1].steps <= @ledgers[i].steps and @ledgers[i - 1].dropped <= @ledgers[i].dropped
+  }
 
 // Each boundary has a picture of the update that ends there.
 pub spec fn shows_each_update(run: Run, frames: Frames) -> Bool {
@@ -102,7 +116,6 @@ pub fn run_fixed(
 
   // What's drawn agrees with the books and the states.
   claim is_paced(result.run, frames, stepping)
-  claim every i, picture in result.run.pictures { picture.updates == result.ledgers[i].steps }
   claim every picture in result.run.pictures {
     is_placed(picture, result.run.states, stepping.step, is_blended)
   }
@@ -182,6 +195,10 @@ fn blend(previous: Point, latest: Point, ledger: Ledger) -> Point {
 
 // What's on the machine's screen at this time.
 pub fn Run.picture_at(self, time: Time) -> Picture {
+  // It's the latest picture so far, and never one from the future.
+  claim @pictures.has(result) and result.time <= max(0, time)
+  claim every picture in @pictures { picture.time <= result.time or picture.time > time }
+
   @pictures[max(0, @pictures.partition_point(picture => picture.time <= time) - 1)]
 }
 
@@ -192,18 +209,61 @@ pub fn Run.skip_count(self) -> Int { @states.sum(state => state.skips.size) }
 
 // The books as they stood after the latest frame to have finished by this time.
 pub fn FixedRun.ledger_at(self, time: Time) -> Ledger {
+  // They're the books of the picture that's on the screen.
+  claim @ledgers.has(result)
+  claim result.elapsed == @run.picture_at(time).time
+    and result.steps == @run.picture_at(time).updates
+
   @ledgers[max(0, @ledgers.partition_point(ledger => ledger.elapsed <= time) - 1)]
 }
 
 pub type Fate = simulated | dropped
 
+// How many whole steps the clock has got through.
+spec fn whole_steps(ledger: Ledger) -> Int {
+  claim result == ledger.steps + ledger.dropped / ledger.stepping.step
+
+  ledger.elapsed / ledger.stepping.step
+}
+
+// Up to the ledger's boundary, the fates add up to what it says.
+spec fn adds_up_to(fates: [Fate], ledger: Ledger) -> Bool {
+  if whole_steps(ledger) > fates.size { return false }
+  so_far = fates[..whole_steps(ledger)]
+  so_far.count(fate => fate == :simulated) == ledger.steps
+    and so_far.count(fate => fate == :dropped) == ledger.dropped / ledger.stepping.step
+}
+
+// Of the steps that end in a frame, it's the first that are simulated.
+spec fn simulates_first(fates: [Fate], before: Ledger, after: Ledger) -> Bool {
+  whole_steps(after) <= fates.size and every n in whole_steps(before)..whole_steps(after) {
+    (fates[n] == :simulated) == (n - whole_steps(before) < after.steps - before.steps)
+  }
+}
+
 // What became of each whole step of the elapsed time, in order.
 pub fn FixedRun.fates(self) -> List<Fate> {
+  claim result.size == whole_steps(@ledgers[@ledgers.size - 1])
+  claim every ledger in @ledgers { adds_up_to(result, ledger) }
+  claim every i in 1..@ledgers.size { simulates_first(result, @ledgers[i - 1], @ledgers[i]) }
+
   var fates = List<Fate>()
   for i in 1..@ledgers.size {
+    invariant fates.size == whole_steps(@ledgers[i - 1])
+    invariant every j in 0..i { adds_up_to(fates, @ledgers[j]) }
+    invariant every j in 1..i { simulates_first(fates, @ledgers[j - 1], @ledgers[j]) }
+
     (before, after) = (@ledgers[i - 1], @ledgers[i])
+    spec earlier = fates
+    prove adds_up_to(earlier, before)
+    prove (after.dropped - before.dropped) / after.stepping.step
+      == after.dropped / after.stepping.step - before.dropped / before.stepping.step
     fates.grow_by(after.steps - before.steps, :simulated)
     fates.grow_by((after.dropped - before.dropped) / after.stepping.step, :dropped)
+    prove fates[..earlier.size] == earlier
+    prove fates.size == whole_steps(after)
+    prove adds_up_to(fates, after)
+    prove simulates_first(fates, before, after)
   }
 
   fates

@@ -28,6 +28,17 @@ pub type FixedRun { pub readonly run: Run, pub readonly ledgers: List<Ledger> }
     @ledgers[i - 1].steps <= @ledgers[i].steps and @ledgers[i - 1].dropped <= @ledgers[i].dropped
   }
 
+// A run's flags are on just the solids that its moves went through. If it starts outside the solids
+// then it never stops inside one, and with swept checks it goes through none.
+pub spec fn is_flagged_truly(states: [State], scene: Scene, check: Check) -> Bool {
+  states.size >= 1
+    and states[0].skips.is_empty()
+    and every n in 1..states.size { scene.flags_match(states[n - 1].at, states[n]) }
+    and (not scene.is_clear(scene.start) or every state in states {
+      scene.is_clear(state.at) and (check == :end_point or state.skips.is_empty())
+    })
+}
+
 // Each boundary has a picture of the update that ends there.
 pub spec fn shows_each_update(run: Run, frames: Frames) -> Bool {
   run.pictures.size == frames.boundaries.size
@@ -40,13 +51,19 @@ pub spec fn shows_each_update(run: Run, frames: Frames) -> Bool {
     }
 }
 
+// Each state comes from the one before by an update that's as long as its frame.
+pub spec fn follows_frames(states: [State], scene: Scene, frames: Frames, check: Check) -> Bool {
+  states.size == frames.boundaries.size
+    and states[0] == scene.first_state()
+    and every frame in 0..frames.count() {
+      states[frame + 1] == scene.update(states[frame], frames.length(frame), check)
+    }
+}
+
 // One update for each frame, as long as that frame was.
 pub fn run_per_frame(scene: Scene, frames: Frames, check: Check) -> Run {
-  claim result.states.size == frames.boundaries.size and result.states[0] == scene.first_state()
-  claim every frame in 0..frames.count() {
-    result.states[frame + 1] == scene.update(result.states[frame], frames.length(frame), check)
-  }
-
+  claim follows_frames(result.states, scene, frames, check)
+  claim is_flagged_truly(result.states, scene, check)
   claim shows_each_update(result, frames)
 
   var states: List<State> = [scene.first_state()]
@@ -96,6 +113,10 @@ spec fn is_part_way(at: Length, from: Length, to: Length, part: Time, whole: Tim
   -whole < (at - from) * whole - (to - from) * part < whole and min(from, to) <= at <= max(from, to)
 }
 
+pub spec fn keeps_up(frames: Frames, stepping: Stepping) -> Bool {
+  every frame in 0..frames.count() { frames.length(frame) <= stepping.most_steps * stepping.step }
+}
+
 // Each frame runs as many whole steps as the ledger says are due, which may be none.
 pub fn run_fixed(
   scene: Scene,
@@ -105,6 +126,7 @@ pub fn run_fixed(
   is_blended: Bool = false,
 ) -> FixedRun {
   claim is_stepped(result.run.states, scene, stepping.step, check)
+  claim is_flagged_truly(result.run.states, scene, check)
 
   // The books have all of the frames' time, and the steps that they count were really run.
   claim result.ledgers.size == frames.boundaries.size
@@ -113,6 +135,11 @@ pub fn run_fixed(
   }
 
   claim result.run.states.size == result.ledgers[frames.count()].steps + 1
+
+  // A machine whose frames all fit within the limit loses no time.
+  claim if keeps_up(frames, stepping) {
+    result.run.states.size == frames.duration() / stepping.step + 1
+  }
 
   // What's drawn agrees with the books and the states.
   claim is_paced(result.run, frames, stepping)
@@ -205,7 +232,11 @@ pub fn Run.picture_at(self, time: Time) -> Picture {
 pub fn Run.last_state(self) -> State { @states[@states.size - 1] }
 
 // How many times the run went through a solid.
-pub fn Run.skip_count(self) -> Int { @states.sum(state => state.skips.size) }
+pub fn Run.skip_count(self) -> Int {
+  claim result >= 0 and (result == 0) == @states.all(state => state.skips.is_empty())
+
+  @states.sum(state => state.skips.size)
+}
 
 // The books as they stood after the latest frame to have finished by this time.
 pub fn FixedRun.ledger_at(self, time: Time) -> Ledger {

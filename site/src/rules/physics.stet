@@ -50,19 +50,21 @@ pub fn Scene.is_clear(self, point: Point) -> Bool {
   not @solids.any(solid => solid.contains(point))
 }
 
+// A solid is flagged only if the move to this state really went through it, and always if it did.
+pub spec fn Scene.flags_match(self, from: Point, state: State) -> Bool {
+  every skip in state.skips {
+    @solids.has(skip.solid) and is_inside_at(skip.solid, from, state.at, skip.along)
+  }
+    and every solid in @solids {
+      state.skips.any(skip => skip.solid == solid)
+        or every along: Fraction { not is_inside_at(solid, from, state.at, along) }
+    }
+}
+
 // Moves the game on by `length`. It's told nothing about frames or about the machine.
 pub fn Scene.update(self, before: State, length: Time, check: Check) -> State {
   claim result.time == before.time + length
-
-  // A solid is flagged only if the move really went through it, and always if it did.
-  claim every skip in result.skips {
-    @solids.has(skip.solid) and is_inside_at(skip.solid, before.at, result.at, skip.along)
-  }
-
-  claim every solid in @solids {
-    result.skips.any(skip => skip.solid == solid)
-      or every along: Fraction { not is_inside_at(solid, before.at, result.at, along) }
-  }
+  claim @flags_match(before.at, result)
 
   // No move ends inside a solid, so one that's flagged was left again, and not merely entered.
   claim if @is_clear(before.at) { @is_clear(result.at) }

@@ -2,7 +2,9 @@
 // for which problem. That's found out by running the scenes.
 import ./dash { Dash }
 import ./frames { Frames }
-import ./game_loop { Run }
+import ./game_loop {
+  Run, follows_frames, is_flagged_truly, is_paced, is_placed, is_stepped, shows_each_update,
+}
 import ./jump
 import ./ledger { Stepping }
 import ./machines { Machine, Trial }
@@ -18,18 +20,76 @@ pub table Cure | label: Str {
 
 pub const stepping = Stepping { step: 20 * millisecond, most_steps: 5 }
 
+// Each cure is in force if it was chosen, and not otherwise.
+spec fn obeys(run: Run, cures: [Cure], scene: Scene, frames: Frames) -> Bool {
+  check: Check = if cures.has(:sweeping) { :swept } else { :end_point }
+  if not is_flagged_truly(run.states, scene, check) { return false }
+  if not cures.has(:fixed_steps) {
+    return follows_frames(run.states, scene, frames, check) and shows_each_update(run, frames)
+  }
+
+  is_stepped(run.states, scene, stepping.step, check)
+    and is_paced(run, frames, stepping)
+    and run.pictures.all(
+      picture => is_placed(picture, run.states, stepping.step, cures.has(:blending))
+    )
+}
+
 // Blending is between fixed steps, so it does nothing without them.
 pub fn run_with(cures: [Cure], scene: Scene, frames: Frames) -> Run {
+  claim obeys(result, cures, scene, frames)
+  claim if cures.has(:fixed_steps) and game_loop.keeps_up(frames, stepping) {
+    result.states.size == frames.duration() / stepping.step + 1
+  }
+
   check: Check = if cures.has(:sweeping) { :swept } else { :end_point }
   if not cures.has(:fixed_steps) { return game_loop.run_per_frame(scene, frames, check) }
   game_loop.run_fixed(scene, frames, check, stepping, is_blended: cures.has(:blending)).run
 }
 
 pub fn trials_with(cures: [Cure], scene: Scene, duration: Time) -> List<Trial> {
-  Machine.all.map(machine => {
-    run = run_with(cures, scene, Frames.steady(machine.rate, duration))
-    Trial { machine, rate: machine.rate, run }
-  })
+  claim result.size == Machine.all.size
+  claim every i, trial in result {
+    trial.machine == Machine.all[i]
+      and trial.rate == trial.machine.rate
+      and obeys(trial.run, cures, scene, Frames.steady(trial.rate, duration))
+  }
+
+  // With fixed steps, no machine plays a different game from another, or less of it.
+  claim if cures.has(:fixed_steps) {
+    every trial in result { trial.run.states == result[0].run.states }
+  }
+
+  // With swept checks, no machine goes through anything.
+  claim if cures.has(:sweeping) and scene.is_clear(scene.start) {
+    every trial in result { trial.run.states.all(state => state.skips.is_empty()) }
+  }
+
+  trials = Machine.all.map(machine => trial_with(cures, scene, duration, machine))
+  if cures.has(:fixed_steps) {
+    prove every trial in trials { trial.run.states == trials[0].run.states } by {
+      game_loop.steps_agree(
+        trial.run.states,
+        trials[0].run.states,
+        scene,
+        stepping.step,
+        if cures.has(:sweeping) { :swept } else { :end_point },
+      )
+    }
+  }
+
+  trials
+}
+
+fn trial_with(cures: [Cure], scene: Scene, duration: Time, machine: Machine) -> Trial {
+  claim result.machine == machine and result.rate == machine.rate
+  claim obeys(result.run, cures, scene, Frames.steady(machine.rate, duration))
+
+  // Even the laptop keeps up.
+  claim if cures.has(:fixed_steps) { result.run.states.size == duration / stepping.step + 1 }
+
+  run = run_with(cures, scene, Frames.steady(machine.rate, duration))
+  Trial { machine, rate: machine.rate, run }
 }
 
 pub table Problem | label: Str {

@@ -85,6 +85,12 @@ pub spec fn is_stepped(states: [State], scene: Scene, step: Time, check: Check) 
     and every n in 1..states.size { states[n] == scene.update(states[n - 1], step, check) }
 }
 
+// Two runs with the same steps have the same states, as far as both of them go.
+pub proof fn steps_agree(one: [State], other: [State], scene: Scene, step: Time, check: Check) {
+  require is_stepped(one, scene, step, check) and is_stepped(other, scene, step, check)
+  claim every n in 0..min(one.size, other.size) { one[n] == other[n] }
+}
+
 // Each boundary has a picture, which counts the steps that have been run by then.
 pub spec fn is_paced(run: Run, frames: Frames, stepping: Stepping) -> Bool {
   run.pictures.size == frames.boundaries.size

@@ -1,11 +1,12 @@
 // The essay, from top to bottom.
-import ./figures/books { Books, Setup }
+import ./figures/books { Books }
 import ./figures/friction { Sliding }
 import ./figures/playground { Playground }
 import ./figures/rates { Rates }
 import ./figures/same_state { SameState }
 import ./figures/stutter { Stutter }
 import ./figures/wall { Wall }
+import ./rules/setup { Setup }
 import ./text/ending
 import ./text/field_guide { FieldGuide }
 import ./text/problems

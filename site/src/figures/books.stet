@@ -4,26 +4,15 @@ import ../parts/frame_strip { FrameStrip, share }
 import ../parts/playback { Transport, playback }
 import ../parts/slider { Slider }
 import ../parts/words { milliseconds }
-import ../rules/cures
 import ../rules/frames { Frames }
 import ../rules/game_loop { FixedRun }
 import ../rules/jump
-import ../rules/ledger { Ledger, Stepping }
-import ../rules/units { Time, millisecond }
+import ../rules/ledger { Ledger }
+import ../rules/setup { Setup }
+import ../rules/units { Time }
 import ./jump_scene { JumpOverFrames, tone_of }
 
-// The reader's choices. The next figure uses them too.
-pub data Setup {
-  frames: Frames = jump.stutter(200, 390),
-  step_ms: Int = cures.stepping.step / millisecond,
-  most_steps: Int = cures.stepping.most_steps,
-}
-
-pub fn Setup.run_on(self, frames: Frames) -> FixedRun {
-  stepping = Stepping { step: @step_ms * millisecond, most_steps: @most_steps }
-  game_loop.run_fixed(jump.scene, frames, :swept, stepping, is_blended: true)
-}
-
+// The next figure uses the reader's choices too.
 pub view Books(edit setup: Setup) {
   live clock = playback(jump.duration, 4)
   live fixed = @setup.run_on(@setup.frames)

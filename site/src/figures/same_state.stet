@@ -4,12 +4,11 @@ import extra/data_table
 import ../parts/figure { Figure }
 import ../parts/slider { Slider }
 import ../parts/words
-import ../rules/frames { Frames }
 import ../rules/game_loop { Run }
 import ../rules/jump
 import ../rules/machines { Machine }
+import ../rules/setup { Setup }
 import ../rules/units { millisecond }
-import ./books { Setup }
 
 pub data Row { machine: Text, frame: Text, clock: Text, along: Text, up: Text, climb: Text }
 pub Row is fields.Fields
@@ -18,12 +17,9 @@ pub view SameState(setup: Setup) {
   var step = 17
 
   live last_step = jump.duration / (setup.step_ms * millisecond)
-  live runs = Machine.all.map(machine => {
-    (
-      "{machine.label}, {machine.rate} fps",
-      setup.run_on(Frames.steady(machine.rate, jump.duration)).run,
-    )
-  }) + [("Your frames, from above", setup.run_on(setup.frames).run)]
+  live runs = Machine.all.map(
+    machine => ("{machine.label}, {machine.rate} fps", setup.run_at(machine))
+  ) + [("Your frames, from above", setup.run_on(setup.frames).run)]
 
   live rows = @runs.map(((name, run)) => row_at(name, run, @step))
   live columns = [

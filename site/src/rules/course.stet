@@ -1,7 +1,7 @@
 // A short level for the reader to play. Pip runs by herself, and the only input is Jump.
 import ./game_loop { Run }
 import ./geometry { Point, Solid }
-import ./physics { Scene }
+import ./physics { Scene, State }
 import ./units { Length, Time, centimeter, meter, meter_per_second, millisecond, second }
 
 pub const time_limit: Time = 11 * second
@@ -45,6 +45,12 @@ pub data Ending { outcome: Outcome, at: Point, skips: Int, time: Time }
 // This goes by the update that decided the run. A slow machine may have run a few more before its
 // next picture, and going by those would make equal runs look different.
 pub fn ending(run: Run) -> Ending {
+  // Only the states decide it, so machines that have the same states have the same ending.
+  spec played = run.states[..deciding_update(run.states) + 1]
+  claim result.at == played[played.size - 1].at
+    and result.outcome == (outcome_at(result.at) else :out_of_time)
+  claim result.skips == played.sum(state => state.skips.size)
+
   decided = run.states.find_where(state => outcome_at(state.at) is not none)
   last = decided else run.states.size - 1
   at = run.states[last].at
@@ -55,6 +61,11 @@ pub fn ending(run: Run) -> Ending {
     skips: run.states[..last + 1].sum(state => state.skips.size),
     time: shown?.time else panic("every update is followed by a picture"),
   }
+}
+
+// The first update after which she has fallen or finished, or else the last of all.
+spec fn deciding_update(states: [State]) -> Int {
+  states.find_where(state => outcome_at(state.at) is not none) else states.size - 1
 }
 
 fn outcome_at(at: Point) -> Outcome? {

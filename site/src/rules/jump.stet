@@ -54,6 +54,12 @@ pub table Outcome | label: Str {
 }
 
 pub fn outcome(run: Run) -> Outcome {
+  // She's said to go through something only if a move was flagged for it, and always if one was.
+  spec flags = run.states.flat_map(state => state.skips)
+  claim (result == :through_floor) == flags.any(skip => skip.solid == floor)
+  claim (result is :through_floor | :through_ledge)
+    == flags.any(skip => skip.solid == floor or skip.solid == ledge)
+
   end = run.last_state().at
   if has_skipped(run, floor) { return :through_floor }
   if has_skipped(run, ledge) { return :through_ledge }

@@ -1,7 +1,8 @@
 // A dash along the floor at a thin wall.
-import ./frames { Rate, longest_frame_at }
+import ./frames { Frames, Rate, longest_frame_at }
 import ./geometry { Point, Solid }
-import ./physics { Scene }
+import ./machines
+import ./physics { Scene, State }
 import ./units { Time, centimeter, meter, meter_per_second, millisecond, second }
 
 // This is long enough for the slowest dash to get past the furthest wall at any frame rate.
@@ -35,4 +36,50 @@ pub fn Dash.safe_rate(self) -> Int {
 
   longest_safe_frame = (@thickness * centimeter - 1) / (@speed * meter_per_second)
   second.ceil_div(longest_safe_frame)
+}
+
+// At the safe rate or above, no dash goes through the wall, wherever on the track it stands.
+pub proof fn safe_rate_is_safe(dash: Dash, rate: Rate) {
+  require dash.speed > 0 and dash.thickness > 0 and 0 <= dash.distance * centimeter <= track.right
+
+  claim if dash.safe_rate() returns safe {
+    if machines.plain_run(dash.scene(), duration, rate) returns run {
+      rate < safe or every state in run.states { dash.is_held(state) }
+    }
+  }
+
+  if dash.safe_rate() returns safe {
+    if machines.plain_run(dash.scene(), duration, rate) returns run {
+      frames = Frames.steady(rate, duration)
+      if rate >= safe {
+        prove every frame in 0..frames.count() {
+          dash.speed * meter_per_second * frames.length(frame) < dash.thickness * centimeter
+        }
+
+        prove every frame in 0..frames.count() {
+          not dash.is_held(run.states[frame]) or dash.is_held(run.states[frame + 1])
+        } by {
+          if dash.is_held(run.states[frame]) {
+            stays_held(dash, run.states[frame], frames.length(frame))
+          }
+        }
+      }
+    }
+  }
+}
+
+// She's on the track at full speed, and hasn't gone into the wall or through it.
+spec fn Dash.is_held(self, state: State) -> Bool {
+  state.skips.is_empty()
+    and 0 <= state.at.x <= @distance * centimeter
+    and state.at.y == 0
+    and state.speed == @speed * meter_per_second
+    and state.presses_read == 0
+}
+
+// A move that's shorter than the wall is thick ends before the wall, or is stopped at it.
+proof fn stays_held(dash: Dash, before: State, length: Time) {
+  require dash.distance * centimeter <= track.right and dash.is_held(before)
+  require 0 < before.speed * length < dash.thickness * centimeter
+  claim if dash.scene().update(before, length, :end_point) returns after { dash.is_held(after) }
 }

@@ -56,7 +56,8 @@ pub spec fn follows_frames(states: [State], scene: Scene, frames: Frames, check:
   states.size == frames.boundaries.size
     and states[0] == scene.first_state()
     and every frame in 0..frames.count() {
-      states[frame + 1] == scene.update(states[frame], frames.length(frame), check)
+      scene.update(states[frame], frames.length(frame), check) returns _
+        and states[frame + 1] == scene.update(states[frame], frames.length(frame), check)
     }
 }
 

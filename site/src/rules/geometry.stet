@@ -34,7 +34,7 @@ spec fn is_between_at(
 
 // Finds a point of the path that's inside the solid, if there's one.
 pub fn Solid.crossing(self, from: Point, to: Point) -> Fraction? {
-  claim if result is some(along) { is_inside_at(self, from, to, along) }
+  claim if result is some(along) { is_inside_at(self, from, to, along) and @is_near(from, to) }
   claim if result is none {
     every along: Fraction { not is_inside_at(self, from, to, along) }
   }
@@ -83,8 +83,27 @@ fn middle_of_both(a: Span, b: Span) -> Fraction? {
   Fraction { part: enter + leave, whole: 2 * whole }
 }
 
+// Whether a point is in the rectangle that has the path as its diagonal.
+pub spec fn is_within(point: Point, from: Point, to: Point) -> Bool {
+  is_from_to(point.x, from.x, to.x) and is_from_to(point.y, from.y, to.y)
+}
+
+pub spec fn is_from_to(at: Length, from: Length, to: Length) -> Bool {
+  min(from, to) <= at <= max(from, to)
+}
+
+// Whether that rectangle gets inside the solid, as it does for any path that crosses it.
+pub spec fn Solid.is_near(self, from: Point, to: Point) -> Bool {
+  min(from.x, to.x) < @right
+    and max(from.x, to.x) > @left
+    and min(from.y, to.y) < @top
+    and max(from.y, to.y) > @bottom
+}
+
 // Where a path that crosses the solid first meets its surface, rounded toward the path's start.
 pub fn Solid.contact(self, from: Point, to: Point) -> Point {
+  claim if @is_near(from, to) { is_within(result, from, to) and (result != to or to == from) }
+
   nearest = Point { x: from.x.clamp(@left, @right), y: from.y.clamp(@bottom, @top) }
   (dx, dy) = (to.x - from.x, to.y - from.y)
   (gap_x, gap_y) = ((nearest.x - from.x).abs(), (nearest.y - from.y).abs())

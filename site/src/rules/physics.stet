@@ -1,5 +1,5 @@
 // One update of the game, written the way that most games first write it.
-import ./geometry { Fraction, Point, Solid, is_inside_at }
+import ./geometry { Fraction, Point, Solid, is_from_to, is_inside_at, is_within }
 import ./units { Length, Speed, Time, meter, meter_per_second, second }
 
 // The Speed that's lost in each tick, which comes to 20 m/s².
@@ -70,6 +70,10 @@ pub fn Scene.update(self, before: State, length: Time, check: Check) -> State {
   claim if @is_clear(before.at) { @is_clear(result.at) }
   claim if @is_clear(before.at) and check == :swept { result.skips.is_empty() }
 
+  // Nothing takes her further than her speeds do.
+  claim is_from_to(result.at.x - before.at.x, 0, result.speed * length)
+  claim is_from_to(result.at.y - before.at.y, 0, result.climb * length)
+
   presses_read = @presses.count(press => press <= before.time)
   speed = @friction.slow(before.speed, length)
   climb = @next_climb(before, length, is_pressed: presses_read > before.presses_read)
@@ -120,9 +124,14 @@ fn Check.notices(self, solid: Solid, from: Point, to: Point) -> Bool {
 // Shortens a move until the check notices nothing in its way.
 fn Scene.move_toward(self, from: Point, goal: Point, check: Check) -> Point {
   claim result == from or not @solids.any(solid => check.notices(solid, from, result))
+  claim is_within(result, from, goal)
+  claim terminates
 
   var to = goal
   while to != from and @solids.first_where(solid => check.notices(solid, from, to)) is some(solid) {
+    invariant is_within(to, from, goal)
+    decreases (to.x - from.x).abs() + (to.y - from.y).abs()
+
     to = solid.contact(from, to)
   }
 

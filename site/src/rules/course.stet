@@ -51,6 +51,15 @@ pub fn ending(run: Run) -> Ending {
     and result.outcome == (outcome_at(result.at) else :out_of_time)
   claim result.skips == played.sum(state => state.skips.size)
 
+  // A machine's result comes with its first picture of that update, and no sooner.
+  claim every picture in run.pictures {
+    (picture.time >= result.time) or picture.updates < played.size - 1
+  }
+
+  claim run.pictures.any(
+    picture => picture.time == result.time and picture.updates >= played.size - 1
+  )
+
   decided = run.states.find_where(state => outcome_at(state.at) is not none)
   last = decided else run.states.size - 1
   at = run.states[last].at

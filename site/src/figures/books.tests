@@ -1,11 +1,18 @@
 import test_tabs { BrowserTab, css }
-import ../helpers { drag_boundary, open_still, pip_in, points_of }
+import ../helpers { attribute_of, drag_boundary, open_still, pip_in, points_of }
 
 with test_tabs
 
 // In order: elapsed, simulated, carried over and dropped.
 fn books(tab: BrowserTab) -> List<Text> { tab.texts(css("#books dd")) }
 fn seek(tab: BrowserTab, ms: Int) { tab.type(css("#books [aria-label=Time]"), "{ms * 10}") }
+
+// Where these parts of the row of steps begin, in milliseconds on the strip above them.
+fn starts_of(tab: BrowserTab, parts: Str) -> List<F64> {
+  strip = tab.bounding_box(css("#books .strip"))
+  boxes = tab.bounding_boxes(css("#books .steps {parts}"))
+  boxes.map(box => ((box.x - strip.x) / strip.width * 1200.0).round())
+}
 
 // The stutter is from 200 to 390 ms, so nine steps are due and five are allowed.
 test "the books follow the clock, through a stutter that drops four steps" {
@@ -29,13 +36,40 @@ test "the row of steps has the dropped ones at the stutter's end, and the carrie
   tab = open_still()
   seek(tab, 390)
   strip = tab.bounding_box(css("#books .strip"))
-  dropped = tab.bounding_boxes(css("#books .steps .dropped"))
   carried = tab.bounding_box(css("#books .steps .carried"))
-  expect dropped.map(box => ((box.x - strip.x) / strip.width * 1200.0).round())
-    == [300.0, 320.0, 340.0, 360.0]
-  expect ((carried.x - strip.x) / strip.width * 1200.0).round() == 380.0
+  expect starts_of(tab, ".dropped") == [300.0, 320.0, 340.0, 360.0]
+  expect starts_of(tab, ".carried") == [380.0]
   expect (carried.width / strip.width * 1200.0).round() == 10.0
   expect tab.count(css("#books .steps .simulated")) == 56
+}
+
+// By 390 ms, 30 ms steps have made 13 whole ones, and the stutter's seven were two too many.
+test "the row of steps lines up with the frames when the steps are another length" {
+  tab = open_still()
+  tab.type("Length of a step", "30")
+  seek(tab, 390)
+  expect books(tab) == ["390.0 ms", "330.0 ms", "0.0 ms", "60.0 ms"]
+  expect starts_of(tab, ".dropped") == [330.0, 360.0] and starts_of(tab, ".to-come") == [390.0]
+  seek(tab, 420)
+  expect starts_of(tab, ".carried") == [390.0] and starts_of(tab, ".to-come") == [390.0]
+  expect tab.count(css("#books .steps .simulated")) == 38
+}
+
+// The new stutter is from 600 to 899.6 ms, so 14 steps are due.
+test "the story is about the longest frame alone, though an earlier one dropped time too" {
+  tab = open_still()
+  drag_boundary(tab, "#books", 616.6, 900.0)
+  expect books(tab)[3] == "260.0 ms"
+  expect tab.has_text(
+    css("#books .story"),
+    "It runs 5 steps, drops 180.0 ms and carries 19.6 ms over.",
+  )
+}
+
+// The second frame ends 13.3 ms after the first step, which goes to (12, 16.8).
+test "a thread joins each boundary to where Pip was drawn, which is between the dots" {
+  threads = attribute_of(open_still(), "#books .threads", "d")
+  expect threads.starts_with("M0,80L0,0M9.96,80L0,0M19.98,80L7.98,-11.17M")
 }
 
 test "a cruel stutter makes Pip late, and moves no dot" {

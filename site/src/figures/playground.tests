@@ -1,5 +1,6 @@
 import test_tabs { BrowserTab, css, wait }
 import ../helpers { attribute_of, open_still, pip_in, points_of }
+import ../rules/geometry { Point }
 import ../rules/machines { Machine }
 
 with test_tabs
@@ -127,4 +128,11 @@ test "the camera stays with a machine that's still running, after the others hav
   (left, _) = attribute_of(tab, ".camera", "viewBox").cut(' ')
   expect left.to_float().map(x => x.round() + 230.0) == F64(gaming_pip(tab).0)
   expect pip_in(tab, ".camera .runner.machine-laptop").1 < -100
+}
+
+test "a card counts every solid that was skipped, and waits for its machine to show the end" {
+  ending = Ending { outcome: :out_of_time, at: Point { x: 0, y: 0 }, skips: 2, time: 500 }
+  expect describe(ending, 499).verdict == "Running…"
+  expect describe(ending, 500)
+    == Result { verdict: "Runs out of time", tone: :warn, detail: "Went through 2 solids" }
 }

@@ -61,6 +61,16 @@ test "a move through both the ledge and the floor has a ring in the middle of ea
   expect [1, 2].map(n => ring(tab, n)) == [(473.0, -15.0), (372.0, 140.0)]
 }
 
+// The second stutter is the last frame, from 770 ms to the end.
+test "every move that goes through something has its ring, even the last" {
+  tab = open_still()
+  tab.click("Show me how to go through the ledge")
+  drag_boundary(tab, "#stutter", 1183.3, 770.0)
+  expect tab.count(css("#stutter .length")) == 2 and tab.count(css("#stutter .skipping")) == 2
+  expect tab.count(css("#stutter .skip")) == 2
+  expect [1, 2].map(n => ring(tab, n).1) == [140.0, -15.0]
+}
+
 test "a drag that comes back, or is given up with Escape, changes nothing" {
   tab = open_still()
   point_at_time(tab, "#stutter", 260.0)

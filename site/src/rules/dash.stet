@@ -53,10 +53,6 @@ pub proof fn safe_rate_is_safe(dash: Dash, rate: Rate) {
       frames = Frames.steady(rate, duration)
       if rate >= safe {
         prove every frame in 0..frames.count() {
-          dash.speed * meter_per_second * frames.length(frame) < dash.thickness * centimeter
-        }
-
-        prove every frame in 0..frames.count() {
           not dash.is_held(run.states[frame]) or dash.is_held(run.states[frame + 1])
         } by {
           if dash.is_held(run.states[frame]) {

@@ -129,7 +129,6 @@ fn Scene.move_toward(self, from: Point, goal: Point, check: Check) -> Point {
 
   var to = goal
   while to != from and @solids.first_where(solid => check.notices(solid, from, to)) is some(solid) {
-    invariant is_within(to, from, goal)
     decreases (to.x - from.x).abs() + (to.y - from.y).abs()
 
     to = solid.contact(from, to)

@@ -40,7 +40,7 @@ test "a thick wall and a slow dash are safe on all four" {
   expect tab.has_text(css("#wall small"), "Below 13 fps")
 }
 
-// At 100 fps a frame's move is just 18 cm, and at 101 fps some frames are still 10 ms long.
+// At 100 fps a frame's move is just 18 cm, and at 101 fps a frame can still be 10 ms long.
 test "a move that's exactly as long as the wall is thick isn't called safe" {
   tab = open_still()
   tab.type("Wall thickness", "18")

@@ -20,9 +20,13 @@ pub table Cure | label: Str {
 
 pub const stepping = Stepping { step: 20 * millisecond, most_steps: 5 }
 
+spec fn check_under(cures: [Cure]) -> Check {
+  if cures.has(:sweeping) { :swept } else { :end_point }
+}
+
 // Each cure is in force if it was chosen, and not otherwise.
 spec fn obeys(run: Run, cures: [Cure], scene: Scene, frames: Frames) -> Bool {
-  check: Check = if cures.has(:sweeping) { :swept } else { :end_point }
+  check = check_under(cures)
   if not is_flagged_truly(run.states, scene, check) { return false }
   if not cures.has(:fixed_steps) {
     return follows_frames(run.states, scene, frames, check) and shows_each_update(run, frames)
@@ -73,7 +77,7 @@ pub fn trials_with(cures: [Cure], scene: Scene, duration: Time) -> List<Trial> {
         trials[0].run.states,
         scene,
         stepping.step,
-        if cures.has(:sweeping) { :swept } else { :end_point },
+        check_under(cures),
       )
     }
   }
@@ -109,6 +113,16 @@ pub fn Problem.scene(self) -> Scene {
 }
 
 pub fn Problem.trials(self, cures: [Cure]) -> List<Trial> {
+  spec duration = if self == :friction { slide.duration } else { jump.duration }
+  claim result.size == Machine.all.size
+  claim every trial in result {
+    obeys(trial.run, cures, @scene(), Frames.steady(trial.rate, duration))
+  }
+
+  claim if cures.has(:fixed_steps) {
+    every trial in result { trial.run.states == result[0].run.states }
+  }
+
   trials_with(cures, @scene(), if self == :friction { slide.duration } else { jump.duration })
 }
 

@@ -40,7 +40,7 @@ pub fn Dash.safe_rate(self) -> Int {
 
 // At the safe rate or above, no dash goes through the wall, wherever on the track it stands.
 pub proof fn safe_rate_is_safe(dash: Dash, rate: Rate) {
-  require dash.speed > 0 and dash.thickness > 0 and 0 <= dash.distance * centimeter <= track.right
+  require dash.speed > 0 and dash.is_on_track()
 
   claim if dash.safe_rate() returns safe {
     if machines.plain_run(dash.scene(), duration, rate) returns run {
@@ -52,6 +52,7 @@ pub proof fn safe_rate_is_safe(dash: Dash, rate: Rate) {
     if machines.plain_run(dash.scene(), duration, rate) returns run {
       frames = Frames.steady(rate, duration)
       if rate >= safe {
+        // Each frame hands on what held at its start.
         prove every frame in 0..frames.count() {
           not dash.is_held(run.states[frame]) or dash.is_held(run.states[frame + 1])
         } by {
@@ -62,6 +63,10 @@ pub proof fn safe_rate_is_safe(dash: Dash, rate: Rate) {
       }
     }
   }
+}
+
+spec fn Dash.is_on_track(self) -> Bool {
+  @thickness > 0 and @distance >= 0 and (@distance + @thickness) * centimeter <= track.right
 }
 
 // She's on the track at full speed, and hasn't gone into the wall or through it.
@@ -75,7 +80,7 @@ spec fn Dash.is_held(self, state: State) -> Bool {
 
 // A move that's shorter than the wall is thick ends before the wall, or is stopped at it.
 proof fn stays_held(dash: Dash, before: State, length: Time) {
-  require dash.distance * centimeter <= track.right and dash.is_held(before)
+  require dash.is_on_track() and dash.is_held(before)
   require 0 < before.speed * length < dash.thickness * centimeter
   claim if dash.scene().update(before, length, :end_point) returns after { dash.is_held(after) }
 }

@@ -31,5 +31,5 @@ test "a dash is flagged if it ends beyond the wall, and otherwise it ends agains
 // 18 m/s is 20 cm a frame at 90 fps.
 expect Dash {}.safe_rate() == 91
 
-// 18 m/s is 18 cm in 10 ms, and at 101 fps a few frames are still that long.
+// 18 m/s is 18 cm in 10 ms, and at 101 fps one frame in each second is still that long.
 expect Dash { thickness: 18 }.safe_rate() == 102

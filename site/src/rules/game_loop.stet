@@ -51,7 +51,8 @@ pub spec fn shows_each_update(run: Run, frames: Frames) -> Bool {
     }
 }
 
-// Each state comes from the one before by an update that's as long as its frame.
+// Each state comes from the one before by an update that's as long as its frame. Saying that
+// the update returns lets a proof about the run use what's known about updates.
 pub spec fn follows_frames(states: [State], scene: Scene, frames: Frames, check: Check) -> Bool {
   states.size == frames.boundaries.size
     and states[0] == scene.first_state()
@@ -120,6 +121,7 @@ spec fn is_part_way(at: Length, from: Length, to: Length, part: Time, whole: Tim
   -whole < (at - from) * whole - (to - from) * part < whole and min(from, to) <= at <= max(from, to)
 }
 
+// No frame is longer than the steps that it may run.
 pub spec fn keeps_up(frames: Frames, stepping: Stepping) -> Bool {
   every frame in 0..frames.count() { frames.length(frame) <= stepping.most_steps * stepping.step }
 }
@@ -292,6 +294,8 @@ pub fn FixedRun.fates(self) -> List<Fate> {
     invariant every j in 1..i { simulates_first(fates, @ledgers[j - 1], @ledgers[j]) }
 
     (before, after) = (@ledgers[i - 1], @ledgers[i])
+
+    // A frame adds its own fates, and leaves the earlier frames' as they were.
     spec earlier = fates
     prove adds_up_to(earlier, before)
     prove (after.dropped - before.dropped) / after.stepping.step

@@ -12,6 +12,8 @@ pub data Solid { left: Length, right: Length, bottom: Length, top: Length }
 pub data Fraction { part: Int, whole: Int } where 0 <= part <= whole and whole > 0
 
 pub fn Solid.contains(self, point: Point) -> Bool {
+  claim result == is_inside_at(self, point, point, Fraction { part: 0, whole: 1 })
+
   @left < point.x < @right and @bottom < point.y < @top
 }
 

@@ -20,26 +20,45 @@ Read it from the top, and play with each figure.
 
 ## The rules, and what's proved
 
-The proofs are about the engine in site/src/rules, and cover every call that returns.
+The proofs are about the engine in site/src/rules, and cover every call that returns. They reach as far as the functions that the figures call for their runs, and those that read a picture, the books or the flags from a run. They stop at the views: that a figure passes on the reader's choices, and draws what it gets back, is only tested.
 
-**With fixed steps, the same inputs give exactly the same state after the same number of steps.** That's proved for any two sets of frames, whatever their step limits, and with blending on or off (`same_state_at_any_frame_rate`). An input is a press of Jump at a time on the game's own clock.
+**With fixed steps, the same inputs give exactly the same state after the same number of steps.** An input is a press of Jump at a time on the game's own clock. It's proved:
 
-**Elapsed time is always simulated, carried over or dropped.** It's proved that the three add up to the frames' time at every boundary, that less than a step is ever carried, that time is dropped only by a frame that has run all the steps it may, and that a run takes just as many steps as its books say (`Ledger`, `run_fixed`).
+- for any two sets of frames, whatever their step limits, and with blending on or off (`same_state_at_any_frame_rate`);
+- that with fixed steps on in figures 5 and 8, the four machines have the very same states from first to last (`trials_with`, `Problem.trials`);
+- that in figure 7 each machine has the same states as the reader's own frames, as far as both get (`same_state_on_every_machine`). Finding the frame and the state for a row of the table is only tested.
 
-**A skipped wall is flagged only when the path really crossed it.** It's proved that each flag comes with a point of that update's straight move which is strictly inside the solid, and that a solid with no flag has no such point (`Scene.update`). It's also proved that a move which starts outside the solids never ends inside one, so a flag means going in and coming out. Touching a surface isn't crossing, and cutting through a corner is.
+**Elapsed time is always simulated, carried over or dropped.** It's proved:
 
-Three smaller things are proved too.
+- that the three add up to the frames' time at every boundary, that less than a step is ever carried, and that only whole steps are dropped, by a frame that has run all the steps it may (`Ledger`);
+- that each frame runs one step for each that ends during it, up to the limit, that a run takes just as many steps as its books say, and that no time is lost if every frame fits within the limit (`run_fixed`);
+- that figure 6's row of steps adds up to the books at every boundary, with each frame's simulated steps before its dropped ones (`fates`), and that the books for a moment are those of the picture for that moment (`ledger_at`). The sentence about the longest frame is only tested.
 
-- A swept move that starts outside the solids goes through none. That holds because the move is checked, and shortened until it's clear. That it stops right at the surface, and that the shortening ends, are only tested.
-- A blend of two positions lies between them. Which two are blended, and by how much, is only tested.
-- Dragging keeps the boundaries in order, and keeps the total time.
+**A skipped wall is flagged only when the path really crossed it.** Touching a surface isn't crossing, and cutting through a corner is. It's proved:
+
+- that each flag comes with a point of that update's straight move which is strictly inside the solid, and that a solid with no flag has no such point. That holds for every update of every run, in both loops (`flags_match`, `is_flagged_truly`);
+- that a run which starts outside the solids never stops inside one, so a flag means going in and coming out;
+- that the jump is said to go through something just when the floor or the ledge was flagged (`outcome`), that a run's count of skips is zero just when it has no flags (`skip_count`), and that the level counts the flags up to the update that decides it (`ending`). Where the rings are drawn, and how many, is only tested.
+
+These are proved too.
+
+- **A run has just the cures that were asked for** (`run_with`, `trials_with`), and none in `plain_run` and `plain_trials`. The runs of figures 6 and 7 have all three, with the step and the limit that they're given, and never go through anything (`Setup.run_on`, `Setup.run_at`).
+- **A picture agrees with the game.** There's one at each boundary, with that boundary's time and the number of updates run by then. It's at the latest state. With blending it's between the last two, as far as the clock has got into the next step, to within a ten-millionth of a meter. The picture for a moment is the latest one so far (`picture_at`).
+- **A swept run that starts outside the solids goes through none.** That holds because each move is checked, and shortened until it's clear. The shortening always ends, and no move goes further than her speed takes her. That a move is shortened only when it has to be, and stops right at the surface, is only tested.
+- **Figure 3's safe rate** is the lowest at which a frame, rounded up to a tenth of a millisecond, moves her less than the wall is thick (`safe_rate`). At that rate or above, no dash goes through a wall anywhere on the track (`safe_rate_is_safe`).
+- **Frames.** A steady rate's boundaries don't drift. Dragging keeps the boundaries in order, and keeps the total time.
 
 ## What's only tested
 
 - The physics itself: the jump's height, friction and when a press is read. The jump is compared with its formula, under random frames.
-- That no number overflows, in the ranges that the controls allow.
-- Each figure's verdicts, such as "Misses the ledge" and "Cured by blending".
-- All that's drawn, and the controls. Page tests read the numbers, paths and flags back, and try interrupted drags, scrolling, playing and small screens.
+- That no number overflows and nothing else panics, in the ranges that the controls allow.
+- That dragging leaves no frame shorter than 4 ms.
+- The figures' other verdicts, such as "Misses the ledge", "Reaches the flag" and "Cured by blending".
+- All that's drawn, and the controls. Page tests work the switches and sliders, read the numbers, paths and rings back, and try interrupted drags, scrolling, playing and small screens.
+
+Figure 8's Swept checks switch is tested only with fixed steps off. With them on, no play has been found in which it makes a difference.
+
+The engine's `require` lines, such as that a frame's length isn't negative, are checked at run time.
 
 ## Decisions
 
@@ -47,6 +66,7 @@ Three smaller things are proved too.
 - The engine uses whole numbers, with time in tenths of a millisecond. So the sums on the page are exact, and a 60 fps frame is 16.6 or 16.7 ms. Friction rounds speeds down, which shortens a slide by up to a centimeter.
 - Pip collides as a single point, between her feet. The rest of her may overlap things.
 - A dragged boundary swallows any that it passes, and no frame can be made shorter than 4 ms.
+- A move that's exactly as long as the wall is thick doesn't count as safe, though Pip is stopped then too, if only by ending a frame right on the wall's face.
 - Only whole steps are dropped, and the remainder is always carried.
 - Blending goes off with fixed steps, since there's nothing to blend without them.
 - Figures play only while they're on the screen. With reduced motion, they start paused. Nothing is saved.

@@ -85,3 +85,14 @@ test "on a phone the figure stays at the top, and leaves room for the words" {
   expect figure.y == 0.0 and figure.height < 480.0
   expect outcomes(tab)[2] == "Cured by swept checks"
 }
+
+test "all four panels show in a small window, and on a phone that's on its side" {
+  (width, height) = each((720, 700), (667, 375))
+  tab = open_still()
+  tab.resize(width, height)
+  scroll_to(tab, "blending", y: 100.0)
+  column = tab.bounding_box(css(".pinned"))
+  for panel in tab.bounding_boxes(css("#checkup .panel")) {
+    expect column.x <= panel.x and panel.x + panel.width <= column.x + column.width
+  }
+}

@@ -1,5 +1,6 @@
 import test_tabs { css, open_tab, wait }
 import ./helpers { open_still }
+import ./rules/cures { Cure }
 
 with test_tabs
 
@@ -19,6 +20,29 @@ test "the page fits a phone, a tablet and a desktop" {
     expect not tab.overflows_horizontally(css("html"))
     expect not tab.overflows_horizontally(css(".results, .readouts, .sum, .switches, .heading"))
   }
+}
+
+// A figure hides what doesn't fit, so the page's own width can't show this. With every cure on,
+// figure 5's words are at their longest.
+test "no figure cuts anything off, in a window of any shape" {
+  set_time_limit(120s)
+  tab = open_still()
+  for cure in Cure.all { tab.click(css("#checkup [name={cure.name}]")) }
+
+  tab.scroll_by(css("html"), 0.0, tab.bounding_box(css("main")).y)
+  var cut_off = List<(Int, Int)>()
+  for height in [375, 640, 1100] {
+    for width in 345..=1145 by 40 {
+      tab.resize(width, height)
+
+      // Beside the words, figure 5 has to stay in its column too.
+      boxes = if width > height { "html, figure, .panel, .pinned" } else { "html, figure, .panel" }
+      if tab.overflows_horizontally(css(boxes)) { cut_off.push((width, height)) }
+    }
+  }
+
+  expect cut_off == []
+  expect tab.count(css("#checkup .panel.tone-good")) == 4
 }
 
 test "a figure plays only while it's on the screen" {

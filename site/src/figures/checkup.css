@@ -7,6 +7,7 @@
   border-radius: 9px;
   background: var(--sky);
   overflow: clip;
+  container-type: inline-size;
   transition: border-color 0.4s;
 }
 
@@ -22,13 +23,17 @@
   color: var(--panel);
   font-size: 0.78rem;
   font-weight: 700;
-  white-space: nowrap;
   transition: background 0.4s;
 }
 
 .move { fill: var(--ink); opacity: 0.6 }
 .move.still { fill: var(--warn); opacity: 1 }
 .move.current { fill: white; opacity: 1 }
+
+/* Beside the tour's words a panel can be narrow though the window isn't. */
+@container (max-width: 17rem) {
+  .heading { flex-direction: column; align-items: start }
+}
 
 @media (max-width: 700px), (max-height: 620px) {
   .panels { gap: 0.3rem; padding: 0 0.3rem 0.3rem }

@@ -1,5 +1,6 @@
 .transport {
   display: flex;
+  flex-wrap: wrap;
   align-items: center;
   gap: 0.75rem;
   padding: 0.4rem 1.25rem 0.4rem 0.75rem;

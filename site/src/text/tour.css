@@ -2,7 +2,7 @@
 .tour {
   --overhang: clamp(0rem, 50vw - 34rem, 6rem);
   display: grid;
-  grid-template-columns: minmax(16rem, 21rem) minmax(0, 1fr);
+  grid-template-columns: min(21rem, 35%) minmax(0, 1fr);
   gap: 2.5rem;
   margin: 5rem calc(-1 * var(--overhang)) 0;
 }
@@ -29,6 +29,11 @@ p { margin: 0 0 1em }
   .pinned { top: 0; z-index: 1; margin-bottom: 1.5rem }
   .pinned :global(.hint) { display: none }
   .stop, .stop:last-child { min-height: 0; padding-bottom: 4rem; font-size: 1.05rem }
+}
+
+/* A figure reaches a narrow screen's edges, but not when it's beside the words. */
+@media (orientation: landscape) {
+  .pinned :global(figure) { margin-inline: 0 }
 }
 
 @media (max-height: 620px) and (orientation: landscape) {

@@ -96,3 +96,20 @@ test "all four panels show in a small window, and on a phone that's on its side"
     expect column.x <= panel.x and panel.x + panel.width <= column.x + column.width
   }
 }
+
+// Scrolls until the border above a stop is this far below the middle of the window.
+fn scroll_to_border(tab: BrowserTab, stop: Str, height: Int, below: Int) {
+  border = tab.bounding_box(css(".stop-{stop} .trigger")).y.floor()
+  tab.scroll_by(css("html"), 0.0, border - F64(height / 2 + below))
+  wait(100ms)
+}
+
+// If the window's height is odd then its middle is a pixel thick, and two stops can be on it.
+test "a reader who turns back right at the next stop has the cures of the one they're reading" {
+  tab = open_still()
+  tab.resize(1280, 801)
+  scroll_to(tab, "leftovers")
+  scroll_to_border(tab, "sweeping", 801, 0)
+  scroll_to(tab, "leftovers")
+  expect outcomes(tab)[2] == "Broken" and not tab.is_checked(switch("sweeping"))
+}

@@ -113,3 +113,21 @@ test "a reader who turns back right at the next stop has the cures of the one th
   scroll_to(tab, "leftovers")
   expect outcomes(tab)[2] == "Broken" and not tab.is_checked(switch("sweeping"))
 }
+
+test "wherever the reader pauses at a border, the stop that they go back to has its own cures" {
+  set_time_limit(120s)
+  height = each(764, 763)
+  tab = open_still()
+  tab.resize(1280, height)
+  for i in 1..Stop.all.size {
+    for stop in Stop.all[i - 1..i + 1] {
+      scroll_to(tab, stop.name, y: 200.0)
+      for below in -1..=1 {
+        scroll_to_border(tab, Stop.all[i].name, height, below)
+        scroll_to(tab, stop.name, y: 200.0)
+        expect tab.count(css(".stop-{stop.name}.current")) == 1
+        expect Cure.all.filter(cure => tab.is_checked(switch(cure.name))) == cures_at(stop)
+      }
+    }
+  }
+}

@@ -18,12 +18,20 @@ pub view Tour() {
   var current = Stop.start
   var chosen: List<Cure> = []
 
+  // At a border two stops can be on the line at once. They're in the order that they got there.
+  var on_line: List<Stop> = []
+
   // The observer's margins leave just a line across the middle of the window.
   fn watch(trigger: Element, stop: Stop) {
-    IntersectionObserver(
-      entries => if entries.any(entry => entry.is_intersecting) { arrive(stop) },
-      root_margin: "-50% 0px -50% 0px",
-    ).observe(trigger)
+    IntersectionObserver(entries => {
+      for entry in entries { cross(stop, entry.is_intersecting) }
+    }, root_margin: "-50% 0px -50% 0px").observe(trigger)
+  }
+
+  fn cross(stop: Stop, is_on_line: Bool) {
+    @on_line.retain(other => other != stop)
+    if is_on_line { @on_line.push(stop) }
+    if @on_line.last() is some(latest) { arrive(latest) }
   }
 
   // The reader's own choice of cures lasts until they get to another stop.

@@ -1,4 +1,4 @@
-import test_tabs { BrowserTab, css, wait }
+import test_tabs { BrowserTab, becomes_true, css, wait }
 import ../helpers { attribute_of, open_still, pip_in, points_of }
 import ../rules/geometry { Point }
 import ../rules/machines { Machine }
@@ -29,6 +29,19 @@ fn open_level() -> BrowserTab {
   tab = open_still()
   tab.set_frame_rate(20)
   tab
+}
+
+// Plays the level to its end, with a jump at each of these milliseconds.
+fn play(tab: BrowserTab, jumps: [Int]) {
+  tab.click("Play it yourself")
+  var now = 0
+  for ms in jumps {
+    wait(Duration.from_ms(ms - now))
+    tab.press("space")
+    now = ms
+  }
+
+  expect becomes_true(11s, () => hint(tab).starts_with("This is a replay of your run"))
 }
 
 test "the designer's run fails on the slow machines until fixed steps are on" {
@@ -78,6 +91,14 @@ test "Space, the button and the level each make a jump, and three good ones reac
   wait(3600ms)
   expect hint(tab).starts_with("This is a replay of your run")
   expect verdicts(tab) == [flag, flag, flag, flag] and tab.count(css(".camera .trail")) == 4
+}
+
+// The laptop is in the air at the flag, and its next long frames would take it through the floor.
+test "a machine that leaps for the flag has no ring for what would have come after it" {
+  tab = open_level()
+  play(tab, [2000, 2900, 4800, 7300])
+  expect verdicts(tab)[3] == flag and details(tab)[3] == "Went through nothing"
+  expect tab.count(css(".camera .machine-laptop .skip")) == 0
 }
 
 test "a run with no jumps falls in the gap, and a late press leaves its replay alone" {

@@ -2,6 +2,7 @@ import test_tabs { BrowserTab, becomes_true, css, wait }
 import ../helpers { attribute_of, open_still, pip_in, points_of }
 import ../rules/geometry { Point }
 import ../rules/machines { Machine }
+import ../rules/units { centimeter, millisecond }
 
 with test_tabs
 
@@ -99,6 +100,27 @@ test "a machine that leaps for the flag has no ring for what would have come aft
   play(tab, [2000, 2900, 4800, 7300])
   expect verdicts(tab)[3] == flag and details(tab)[3] == "Went through nothing"
   expect tab.count(css(".camera .machine-laptop .skip")) == 0
+}
+
+// Between them, these plays fall, skip solids, run out of time, and pass the flag in the air.
+test "under any cures, each trail ends where its run does, with the rings that its card counts" {
+  set_time_limit(120s)
+  jumps: List<Int> = each([1150], [1850], [1850, 3200, 4600], [1850, 3200, 4750, 7750])
+  tab = open_level()
+  play(tab, jumps)
+  for cure in [Cure.fixed_steps, Cure.sweeping, Cure.fixed_steps, Cure.sweeping] {
+    tab.click(switch(cure.name))
+    chosen = Cure.all.filter(other => tab.is_checked(switch(other.name)))
+    scene = course.scene(jumps.map(ms => ms * millisecond))
+    for trial in cures.trials_with(chosen, scene, course.time_limit) {
+      ending = course.ending(trial.run)
+      drawn = ".camera .machine-{trial.machine.name}"
+      (x, y) = points_of(tab, "{drawn} .trail").last() else panic("a trail has points")
+      expect (x * centimeter - ending.at.x).abs() < centimeter
+      expect (y * centimeter - ending.at.y).abs() < centimeter
+      expect tab.count(css("{drawn} .skip")) == ending.skips
+    }
+  }
 }
 
 test "a run with no jumps falls in the gap, and a late press leaves its replay alone" {

@@ -32,7 +32,7 @@ pub view Jumps(trials: [Trial], time: Time) {
     <JumpScenery/>
     for trial in trials {
       <g class="machine-{trial.machine.name}">
-        <Trail run={trial.run}/><SkipFlags run={trial.run}/>
+        <Trail states={trial.run.states}/><SkipFlags states={trial.run.states}/>
       </g>
     }
     for trial in trials {
@@ -68,8 +68,8 @@ pub view JumpOverFrames(frames: Frames, run: Run, time: Time) {
       />
     }
     <path class="threads" d={@threads.join("")}/>
-    <Trail run={run}/>
-    <SkipFlags run={run}/>
+    <Trail states={run.states}/>
+    <SkipFlags states={run.states}/>
     <Pip scene={jump.scene} run={run} time={time}/>
   </svg>
 }

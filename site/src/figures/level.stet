@@ -43,7 +43,8 @@ view Contents(scene: Scene, trials: [Trial], time: Time, has_trails: Bool) {
   <Solids solids={scene.solids}/>
   <Goal x={course.finish_line}/>
   for trial in trials if has_trails {
-    <g class="machine-{trial.machine.name}"><Trail run={trial.run}/><SkipFlags run={trial.run}/></g>
+    played = course.played(trial.run)
+    <g class="machine-{trial.machine.name}"><Trail states={played}/><SkipFlags states={played}/></g>
   }
   for trial in trials {
     <g class="runner machine-{trial.machine.name}">

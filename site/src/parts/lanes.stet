@@ -26,8 +26,8 @@ pub view Lanes(
         <Solids solids={scene.solids}/>
         children()
         <text x="-80" y="-12">"{trial.rate}"<tspan class="unit">" fps"</tspan></text>
-        <Trail run={trial.run}/>
-        <SkipFlags run={trial.run}/>
+        <Trail states={trial.run.states}/>
+        <SkipFlags states={trial.run.states}/>
         <Pip scene={scene} run={trial.run} time={time}/>
       </g>
     }

@@ -1,7 +1,7 @@
 // The things that scenes are drawn from. One unit of a drawing is a centimeter, and y points down.
 import ../rules/game_loop { Run }
 import ../rules/geometry { Fraction, Point, Solid }
-import ../rules/physics { Scene }
+import ../rules/physics { Scene, State }
 import ../rules/units { Length, Time, centimeter, millisecond }
 
 // Positions are kept to a hundredth of a unit, which is finer than any screen.
@@ -41,21 +41,23 @@ pub view Solids(solids: [Solid]) {
 pub view Curve(points: [Point]) { <polyline class="curve" points={line_through(points)}/> }
 
 // A dot for each update, joined by the straight moves between them.
-pub view Trail(run: Run) {
-  live points = run.states.map(state => state.at)
+pub view Trail(states: [State]) {
+  live points = states.map(state => state.at)
 
   <polyline class="trail" points={line_through(@points)}/>
-  <path class="dots" class.dense={is_dense(run)} d={dots_at(@points)}/>
+  <path class="dots" class.dense={is_dense(states)} d={dots_at(@points)}/>
 }
 
-fn is_dense(run: Run) -> Bool { run.last_state().time < run.states.size * 10 * millisecond }
+fn is_dense(states: [State]) -> Bool {
+  states[states.size - 1].time < states.size * 10 * millisecond
+}
 
 // A ring around a point of each move that's inside the solid which it skipped.
-pub view SkipFlags(run: Run) {
-  for n in 1..run.states.size if not run.states[n].skips.is_empty() {
-    (from, to) = (run.states[n - 1].at, run.states[n].at)
+pub view SkipFlags(states: [State]) {
+  for n in 1..states.size if not states[n].skips.is_empty() {
+    (from, to) = (states[n - 1].at, states[n].at)
     <polyline class="skipping" points={line_through([from, to])}/>
-    for i, skip in run.states[n].skips key i {
+    for i, skip in states[n].skips key i {
       x = part_way(across(from.x), across(to.x), skip.along)
       y = part_way(down(from.y), down(to.y), skip.along)
       <circle class="skip" cx={x} cy={y} r="11"><title>"Skipped"</title></circle>

@@ -42,32 +42,39 @@ pub type Outcome = finished | fell | out_of_time
 // How and where a run ends, what it skipped on the way, and when the machine shows the end.
 pub data Ending { outcome: Outcome, at: Point, skips: Int, time: Time }
 
-// This goes by the update that decided the run. A slow machine may have run a few more before its
-// next picture, and going by those would make equal runs look different.
+// The states that count, which stop at the update that decided the run. A slow machine may have run
+// a few more before its next picture, and going by those would make equal runs look different.
+pub fn played(run: Run) -> [State] {
+  claim result == run.states[..deciding_update(run.states) + 1]
+
+  decided = run.states.find_where(state => outcome_at(state.at) is not none)
+  run.states[..(decided else run.states.size - 1) + 1]
+}
+
 pub fn ending(run: Run) -> Ending {
   // Only the states decide it, so machines that have the same states have the same ending.
-  spec played = run.states[..deciding_update(run.states) + 1]
-  claim result.at == played[played.size - 1].at
+  spec counted = run.states[..deciding_update(run.states) + 1]
+  claim result.at == counted[counted.size - 1].at
     and result.outcome == (outcome_at(result.at) else :out_of_time)
-  claim result.skips == played.sum(state => state.skips.size)
+  claim result.skips == counted.sum(state => state.skips.size)
 
   // A machine's result comes with its first picture of that update, and no sooner.
   claim every picture in run.pictures {
-    (picture.time >= result.time) or picture.updates < played.size - 1
+    (picture.time >= result.time) or picture.updates < counted.size - 1
   }
 
   claim run.pictures.any(
-    picture => picture.time == result.time and picture.updates >= played.size - 1
+    picture => picture.time == result.time and picture.updates >= counted.size - 1
   )
 
-  decided = run.states.find_where(state => outcome_at(state.at) is not none)
-  last = decided else run.states.size - 1
-  at = run.states[last].at
+  states = played(run)
+  last = states.size - 1
+  at = states[last].at
   shown = run.pictures.first_where(picture => picture.updates >= last)
   Ending {
     outcome: outcome_at(at) else :out_of_time,
     at,
-    skips: run.states[..last + 1].sum(state => state.skips.size),
+    skips: states.sum(state => state.skips.size),
     time: shown?.time else panic("every update is followed by a picture"),
   }
 }

@@ -77,6 +77,16 @@ test "blending moves each machine's Pip back between her last two steps, and cha
   expect verdicts(tab) + details(tab) == results and laptop_trail(tab) == trail
 }
 
+// The slow machines first show her at the flag at 7,866.6 ms, between two of the slider's notches.
+test "at the end of the Time slider, every machine that reaches the flag is drawn there" {
+  tab = open_level()
+  tab.click(switch("fixed_steps"))
+  seek(tab, 0)
+  tab.press_in(css("#playground [aria-label=Time]"), "end")
+  expect verdicts(tab) == [flag, flag, flag, flag]
+  expect places_across(tab).all(x => x >= 3900)
+}
+
 test "Space, the button and the level each make a jump, and three good ones reach the flag" {
   tab = open_level()
   tab.click(switch("fixed_steps"))

@@ -1,4 +1,4 @@
-import test_tabs { css, open_tab, wait }
+import test_tabs { BrowserTab, css, open_tab, wait }
 import ./helpers { open_still }
 import ./rules/cures { Cure }
 
@@ -61,6 +61,29 @@ test "with reduced motion, nothing plays until it's asked to" {
   tab.click(css("#rates [aria-label=Play]"))
   wait(1s)
   expect tab.texts(css("#rates .time"))[0].starts_with("0.2")
+}
+
+// Play starts over only from the very end, so that shows whether the slider got there.
+fn reaches_its_end(tab: BrowserTab, figure: Str) -> Bool {
+  slider = css("#{figure} [aria-label=Time]")
+  tab.press_in(slider, "home")
+  tab.press("end")
+  tab.click(css("#{figure} [aria-label=Play]"))
+  is_at_start = tab.value(slider) == "0"
+  tab.click(css("#{figure} [aria-label=Pause]"))
+  is_at_start
+}
+
+test "every Time slider reaches its figure's last moment, whatever the cures make that" {
+  tab = open_still()
+  for figure in ["rates", "stutter", "wall", "friction", "checkup", "books", "playground"] {
+    expect reaches_its_end(tab, figure)
+  }
+
+  for cure in [Cure.sweeping, Cure.fixed_steps, Cure.blending, Cure.sweeping] {
+    tab.click(css("#playground [name={cure.name}]"))
+    expect reaches_its_end(tab, "playground")
+  }
 }
 
 test "random use breaks nothing" {

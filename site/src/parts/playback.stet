@@ -58,6 +58,11 @@ pub helper playback(duration: Time, slowdown: Int, starts_slow: Bool = true) {
   }
 }
 
+// The slider stops only at these, so its last one may have to be past the end.
+const notch: Time = 5 * millisecond
+
+fn up_to_notch(time: Time) -> Time { time.ceil_div(notch) * notch }
+
 pub view Transport(clock: playback) {
   <div class="transport">
     <button
@@ -72,9 +77,9 @@ pub view Transport(clock: playback) {
       aria-label="Time"
       aria-valuetext={words.seconds(clock.now)}
       min="0"
-      max={clock.length}
-      step="50"
-      value={clock.now}
+      max={up_to_notch(clock.length)}
+      step={notch}
+      value={up_to_notch(clock.now)}
       on.input={clock.seek(value)}
     />
     <span class="time">{words.seconds(clock.now)}</span>

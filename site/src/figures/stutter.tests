@@ -49,6 +49,13 @@ test "each ‘show me’ does what it says, and doesn't count as the reader's ow
   expect tab.attribute(strip, "aria-valuetext") == "at 770.0 ms"
 }
 
+test "a click on the strip after ‘show me’ doesn't tick the dare off" {
+  tab = open_still()
+  tab.click("Show me how to go through the floor")
+  tab.click(strip)
+  expect readouts(tab)[0] == "Falls through the floor" and tab.count(css("#stutter .done")) == 0
+}
+
 // That frame goes from (360, 158) to (540, −118). The ledge is from 125 to 155 cm up, and the floor
 // from −30 to 0.
 test "a move through both the ledge and the floor has a ring in the middle of each" {

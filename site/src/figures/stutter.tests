@@ -56,6 +56,36 @@ test "a click on the strip after ‘show me’ doesn't tick the dare off" {
   expect readouts(tab)[0] == "Falls through the floor" and tab.count(css("#stutter .done")) == 0
 }
 
+type Gesture = click | tap | drag_and_return | give_up | choose | drag | arrow
+
+fn make(tab: BrowserTab, gesture: Gesture) {
+  point_at_time(tab, "#stutter", 1100.0)
+  match gesture {
+    :click => tab.click(strip)
+    :tap => tab.tap(strip)
+    :drag_and_return | :give_up => {
+      tab.pointer_down()
+      point_at_time(tab, "#stutter", 1000.0)
+      if gesture == :give_up { tab.press("escape") } else { point_at_time(tab, "#stutter", 1100.0) }
+      tab.pointer_up()
+    }
+    :choose => tab.press_in(strip, "shift+right")
+    :drag => drag_boundary(tab, "#stutter", 1100.0, 1105.0)
+    :arrow => tab.press_in(strip, "right")
+  }
+}
+
+test "a gesture ticks a dare off if it changes the frames, and only then" {
+  gesture = each(Gesture.all)
+  tab = open_still()
+  tab.click("Show me how to miss the ledge")
+  shown = attribute_of(tab, "#stutter .threads", "d")
+  make(tab, gesture)
+  has_changed = attribute_of(tab, "#stutter .threads", "d") != shown
+  expect has_changed == (gesture is :drag | :arrow)
+  expect (tab.count(css("#stutter .done")) == 1) == has_changed
+}
+
 // That frame goes from (360, 158) to (540, −118). The ledge is from 125 to 155 cm up, and the floor
 // from −30 to 0.
 test "a move through both the ledge and the floor has a ring in the middle of each" {

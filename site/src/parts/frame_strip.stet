@@ -49,8 +49,9 @@ pub view FrameStrip(edit frames: Frames, on.settle, children: view()) {
 
   fn finish(event: PointerEvent) {
     if @grab?.pointer != event.id { return }
+    is_changed = @grab?.before != @frames
     @grab = none
-    on.settle()
+    if is_changed { on.settle() }
   }
 
   fn cancel() {

@@ -86,6 +86,13 @@ test "a gesture ticks a dare off if it changes the frames, and only then" {
   expect (tab.count(css("#stutter .done")) == 1) == has_changed
 }
 
+test "‘show me’ brings the handle to its stutter, though the reader had taken it elsewhere" {
+  tab = open_still()
+  drag_boundary(tab, "#stutter", 260.0, 350.0)
+  tab.click("Show me how to go through the ledge")
+  expect tab.attribute(strip, "aria-valuetext") == "at 750.0 ms"
+}
+
 // That frame goes from (360, 158) to (540, −118). The ledge is from 125 to 155 cm up, and the floor
 // from −30 to 0.
 test "a move through both the ledge and the floor has a ring in the middle of each" {

@@ -94,6 +94,13 @@ test "a higher limit drops nothing, a longer step changes the jump, and Reset un
   expect books(tab)[3] == "80.0 ms" and tab.value("Length of a step") == "20"
 }
 
+test "Reset brings the handle back to the stutter" {
+  tab = open_still()
+  drag_boundary(tab, "#books", 616.6, 900.0)
+  tab.click(css("#books button", text: "Reset"))
+  expect attribute_of(tab, "#books .strip", "aria-valuetext") == "at 390.0 ms"
+}
+
 // With steps this long she comes down 35 cm in one of them, and the floor is only 30 cm thick.
 test "swept checks are on, so long steps miss the ledge and don't go through the floor" {
   tab = open_still()

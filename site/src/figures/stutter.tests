@@ -93,6 +93,18 @@ test "‘show me’ brings the handle to its stutter, though the reader had take
   expect tab.attribute(strip, "aria-valuetext") == "at 750.0 ms"
 }
 
+test "after any gesture, new frames come with the handle at the end of their stutter" {
+  gesture = each(Gesture.all)
+  tab = open_still()
+  tab.click("Show me how to miss the ledge")
+  make(tab, gesture)
+  tab.click("Show me how to go through the floor")
+  expect tab.attribute(strip, "aria-valuetext") == "at 770.0 ms"
+  make(tab, gesture)
+  tab.click(reset)
+  expect tab.attribute(strip, "aria-valuetext") == "at 260.0 ms"
+}
+
 // That frame goes from (360, 158) to (540, −118). The ledge is from 125 to 155 cm up, and the floor
 // from −30 to 0.
 test "a move through both the ledge and the floor has a ring in the middle of each" {

@@ -11,14 +11,23 @@ const handle_reach = 14.0
 // Each move of a drag starts again from `before`, so going back restores what was swallowed.
 data Grab { pointer: Int, before: Frames, boundary: Time, grabbed_at: Time }
 
+// A choice of boundary means nothing in other frames, such as those that Reset brings.
+data Choice { among: Frames, boundary: Time }
+
 // `on.settle` comes when the reader has finished a change. `children` go under the strip.
 pub view FrameStrip(edit frames: Frames, on.settle, children: view()) {
   var grab: Grab? = none
-  var chosen: Time? = none
+  var chosen: Choice? = none
 
   // Until the reader chooses a boundary, the handle is at the end of the longest frame.
-  live held = @frames.nearest(@chosen else @frames.boundaries[@frames.longest() + 1])
-    else panic("a strip has at least two frames")
+  live held = if @chosen is some(choice) and choice.among == @frames {
+    choice.boundary
+  } else {
+    @frames.nearest(@frames.boundaries[@frames.longest() + 1])
+      else panic("a strip has at least two frames")
+  }
+
+  fn choose(boundary: Time) { @chosen = Choice { among: @frames, boundary } }
 
   fn time_under(event: PointerEvent) -> Time {
     duration = @frames.duration()
@@ -28,7 +37,7 @@ pub view FrameStrip(edit frames: Frames, on.settle, children: view()) {
   fn move(before: Frames, from: Time, by: Time) {
     to = before.within_reach(from + by)
     @frames = before.dragged(from, to)
-    @chosen = to
+    choose(to)
   }
 
   fn start(event: PointerEvent) {
@@ -37,7 +46,7 @@ pub view FrameStrip(edit frames: Frames, on.settle, children: view()) {
     is_on_handle = (event.x - event.width * share(@held, @frames) / 100.0).abs() <= handle_reach
     boundary = if is_on_handle { @held } else { @frames.nearest(grabbed_at) else return }
     @grab = Grab { pointer: event.id, before: @frames, boundary, grabbed_at }
-    @chosen = boundary
+    choose(boundary)
   }
 
   fn follow(event: PointerEvent) {
@@ -57,7 +66,7 @@ pub view FrameStrip(edit frames: Frames, on.settle, children: view()) {
   fn cancel() {
     if @grab.take() is some(grab) {
       @frames = grab.before
-      @chosen = grab.boundary
+      choose(grab.boundary)
     }
   }
 
@@ -66,7 +75,7 @@ pub view FrameStrip(edit frames: Frames, on.settle, children: view()) {
     if is_choosing {
       inner = @frames.inner()
       position = inner.find(@held) else panic("the handle is on a boundary")
-      @chosen = inner[(position + direction).clamp(0, inner.size - 1)]
+      choose(inner[(position + direction).clamp(0, inner.size - 1)])
     } else {
       move(@frames, @held, direction * key_step)
       on.settle()

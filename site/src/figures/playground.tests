@@ -62,6 +62,20 @@ test "swept checks alone keep the laptop out of the ledge, and it still falls" {
   expect details(tab) == nothing_skipped and tab.count(css(".camera .skip")) == 0
 }
 
+// The last jump comes early, and one step cuts the corner under the ledge. The presses have to be
+// exact to a step, so the page needs a frame for each.
+test "with fixed steps on, swept checks still keep every machine from cutting a corner" {
+  tab = open_level()
+  tab.set_frame_rate(50)
+  tab.click(switch("fixed_steps"))
+  play(tab, [1980, 2860, 4520])
+  expect verdicts(tab) == List.filled(4, Text("Falls at 27.55 m"))
+  expect details(tab) == List.filled(4, Text("Went through 1 solid"))
+  tab.click(switch("sweeping"))
+  expect verdicts(tab) == List.filled(4, Text("Falls at 27.40 m"))
+  expect details(tab) == nothing_skipped and tab.count(css(".camera .skip")) == 0
+}
+
 // A step of 20 ms takes her 10 cm. At 1,060 ms the machines are showing the frames that ended at
 // 1,055.5, 1,050, 1,033.3 and 1,000 ms, and blending draws her where she was 20 ms before those.
 test "blending moves each machine's Pip back between her last two steps, and changes no result" {

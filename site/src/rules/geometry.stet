@@ -17,6 +17,13 @@ pub fn Solid.contains(self, point: Point) -> Bool {
   @left < point.x < @right and @bottom < point.y < @top
 }
 
+// Whether a point is on one of the solid's faces.
+pub spec fn Solid.touches(self, point: Point) -> Bool {
+  @left <= point.x <= @right
+    and @bottom <= point.y <= @top
+    and (point.x == @left or point.x == @right or point.y == @bottom or point.y == @top)
+}
+
 // Whether the point that's this far along the path is strictly inside the solid.
 pub spec fn is_inside_at(solid: Solid, from: Point, to: Point, along: Fraction) -> Bool {
   is_between_at(solid.left, solid.right, from.x, to.x, along)
@@ -105,6 +112,9 @@ pub spec fn Solid.is_near(self, from: Point, to: Point) -> Bool {
 // Where a path that crosses the solid first meets its surface, rounded toward the path's start.
 pub fn Solid.contact(self, from: Point, to: Point) -> Point {
   claim if @is_near(from, to) { is_within(result, from, to) and (result != to or to == from) }
+  claim if not @contains(from) and any along: Fraction { is_inside_at(self, from, to, along) } {
+    @touches(result)
+  }
 
   nearest = Point { x: from.x.clamp(@left, @right), y: from.y.clamp(@bottom, @top) }
   (dx, dy) = (to.x - from.x, to.y - from.y)
@@ -113,8 +123,43 @@ pub fn Solid.contact(self, from: Point, to: Point) -> Point {
 
   // The path meets the solid when it has closed both gaps, so the later one decides.
   if gap_y == 0 or gap_x * dy.abs() > gap_y * dx.abs() {
-    Point { x: nearest.x, y: from.y + dy * gap_x / dx.abs() }
+    y = from.y + dy * gap_x / dx.abs()
+    prove every along: Fraction {
+      not is_inside_at(self, from, to, along) or @bottom <= y <= @top
+    } by {
+      if is_inside_at(self, from, to, along) {
+        stays_between(@bottom, @top, from.y, to.y, gap_x, dx.abs(), along)
+      }
+    }
+
+    Point { x: nearest.x, y }
   } else {
-    Point { x: from.x + dx * gap_y / dy.abs(), y: nearest.y }
+    x = from.x + dx * gap_y / dy.abs()
+    prove every along: Fraction {
+      not is_inside_at(self, from, to, along) or @left <= x <= @right
+    } by {
+      if is_inside_at(self, from, to, along) {
+        stays_between(@left, @right, from.x, to.x, gap_y, dy.abs(), along)
+      }
+    }
+
+    Point { x, y: nearest.y }
   }
+}
+
+// At `part / whole` of the way, a path has got between two faces, and it's still between them at
+// the later point `inside`. So it hasn't left them yet, even when that's rounded toward its start.
+proof fn stays_between(
+  low: Length,
+  high: Length,
+  from: Length,
+  to: Length,
+  part: Int,
+  whole: Int,
+  inside: Fraction,
+) {
+  require low < high and part >= 0 and whole > 0
+  require (from.clamp(low, high) - from).abs() * whole <= (to - from).abs() * part
+  require part * inside.whole <= inside.part * whole and is_between_at(low, high, from, to, inside)
+  claim low <= from + (to - from) * part / whole <= high
 }

@@ -74,6 +74,15 @@ pub fn Scene.update(self, before: State, length: Time, check: Check) -> State {
   claim is_from_to(result.at.x - before.at.x, 0, result.speed * length)
   claim is_from_to(result.at.y - before.at.y, 0, result.climb * length)
 
+  // Nothing stops her in the open. She goes as far as her speeds take her, unless she ends against
+  // a solid, is sliding along a wall, or has left the game.
+  claim if @is_clear(before.at) and before.at.y >= bottom_of_world {
+    @solids.any(solid => solid.touches(result.at))
+      or (result.at.y == before.at.y + result.climb * length
+        and (result.at.x == before.at.x + result.speed * length
+          or @solids.any(solid => solid.touches(before.at))))
+  }
+
   presses_read = @presses.count(press => press <= before.time)
   speed = @friction.slow(before.speed, length)
   climb = @next_climb(before, length, is_pressed: presses_read > before.presses_read)
@@ -115,9 +124,23 @@ pub fn Scene.is_blocked(self, at: Point) -> Bool {
 }
 
 fn Check.notices(self, solid: Solid, from: Point, to: Point) -> Bool {
+  // Neither check notices a solid that the move doesn't go into.
+  claim if result {
+    any along: Fraction { is_inside_at(solid, from, to, along) }
+  }
+
+  prove solid.contains(to) == is_inside_at(solid, from, to, Fraction { part: 1, whole: 1 })
   match self {
     :end_point => solid.contains(to)
     :swept => solid.contains(to) or solid.crossing(from, to) is not none
+  }
+}
+
+// A swept move is free if no point of it is inside a solid. For any other, only its end counts.
+spec fn Scene.is_free(self, from: Point, to: Point, check: Check) -> Bool {
+  if check == :end_point { return @is_clear(to) }
+  every solid in @solids {
+    every along: Fraction { not is_inside_at(solid, from, to, along) }
   }
 }
 
@@ -127,8 +150,16 @@ fn Scene.move_toward(self, from: Point, goal: Point, check: Check) -> Point {
   claim is_within(result, from, goal)
   claim terminates
 
+  // A move is shortened only if something is in its way, and then it ends on a surface.
+  claim if @is_free(from, goal, check) { result == goal }
+  claim if @is_clear(from) {
+    result == goal or @solids.any(solid => solid.touches(result))
+  }
+
   var to = goal
   while to != from and @solids.first_where(solid => check.notices(solid, from, to)) is some(solid) {
+    invariant if @is_free(from, goal, check) { to == goal }
+    invariant if @is_clear(from) { to == goal or @solids.any(other => other.touches(to)) }
     decreases (to.x - from.x).abs() + (to.y - from.y).abs()
 
     to = solid.contact(from, to)

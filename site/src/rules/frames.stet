@@ -41,8 +41,18 @@ pub fn Frames.lengths(self) -> List<Time> { List.filled_by(@count(), frame => @l
 // The boundaries that can be dragged, which are all but the first and the last.
 pub fn Frames.inner(self) -> List<Time> { @boundaries[1..@count()] }
 
+spec fn Frames.has_no_sliver(self) -> Bool {
+  every later in 0..@boundaries.size {
+    every earlier in 0..later { @boundaries[earlier] + shortest_frame <= @boundaries[later] }
+  }
+}
+
 // The nearest time to `wanted` at which a boundary may be put.
 pub fn Frames.within_reach(self, wanted: Time) -> Time {
+  claim if @duration() >= 2 * shortest_frame {
+    shortest_frame <= result <= @duration() - shortest_frame
+  }
+
   max(shortest_frame, min(wanted, @duration() - shortest_frame))
 }
 
@@ -51,6 +61,9 @@ pub fn Frames.within_reach(self, wanted: Time) -> Time {
 pub fn Frames.dragged(self, from: Time, to: Time) -> Frames {
   require 0 < to < @duration()
   claim result.duration() == @duration() and result.boundaries.has(to)
+  claim if @has_no_sliver() and shortest_frame <= to <= @duration() - shortest_frame {
+    result.has_no_sliver()
+  }
 
   before = @boundaries.filter(time => 0 < time < from and time <= to - shortest_frame)
   after = @boundaries.filter(time => from < time < @duration() and time >= to + shortest_frame)

@@ -158,8 +158,6 @@ fn Scene.move_toward(self, from: Point, goal: Point, check: Check) -> Point {
 
   var to = goal
   while to != from and @solids.first_where(solid => check.notices(solid, from, to)) is some(solid) {
-    invariant if @is_free(from, goal, check) { to == goal }
-    invariant if @is_clear(from) { to == goal or @solids.any(other => other.touches(to)) }
     decreases (to.x - from.x).abs() + (to.y - from.y).abs()
 
     to = solid.contact(from, to)

@@ -40,15 +40,47 @@ test "a thick wall and a slow dash are safe on all four" {
   expect tab.has_text(css("#wall small"), "Below 13 fps")
 }
 
-// At 100 fps a frame's move is just 18 cm, and at 101 fps a frame can still be 10 ms long.
-test "a move that's exactly as long as the wall is thick isn't called safe" {
+fn laptop_verdict_at(tab: BrowserTab, rate: Int) -> Text {
+  tab.type(css("#wall .rates input"), "{rate}")
+  verdicts(tab)[3]
+}
+
+// At 100 fps a frame's move is just 18 cm.
+test "a move that's exactly as long as the wall is thick is safe" {
   tab = open_still()
   tab.type("Wall thickness", "18")
-  expect tab.has_text(css("#wall small"), "Below 102 fps")
-  tab.type(css("#wall .rates input"), "101")
-  expect verdicts(tab)[3] == "Stopped, by luck"
-  tab.type(css("#wall .rates input"), "102")
-  expect verdicts(tab)[3] == "Stopped"
+  expect laptop_verdict_at(tab, 100) == "Stopped" and laptop_verdict_at(tab, 101) == "Stopped"
+  expect tab.has_text(css("#wall small"), "Below 100 fps, this wall holds only by luck.")
+  expect laptop_verdict_at(tab, 99) == "Stopped, by luck"
+  tab.type("Distance to the wall", "400")
+  expect verdicts(tab)[3] == "Goes through"
+}
+
+// At 50 fps a frame's move is 40 cm, so one ends at 440.
+test "at the safe rate she's stopped, whether a frame ends in the wall, on its face or before it" {
+  tab = open_still()
+  tab.type("Dash speed", "20")
+  tab.type("Wall thickness", "40")
+  for distance in 439..=441 {
+    tab.type("Distance to the wall", "{distance}")
+    expect laptop_verdict_at(tab, 50) == "Stopped"
+    expect tab.count(css("#wall .machine-laptop .skip")) == 0
+  }
+
+  expect tab.has_text(css("#wall small"), "Below 50 fps")
+  tab.type("Distance to the wall", "449")
+  expect laptop_verdict_at(tab, 49) == "Goes through"
+}
+
+// A sixtieth of a second would be just 25 cm, but a frame of 16.7 ms is 25.05.
+test "a rate isn't safe if only its shorter frames fit the wall" {
+  tab = open_still()
+  expect tab.has_text(css("#wall small"), "Below 91 fps")
+  tab.type("Dash speed", "15")
+  tab.type("Wall thickness", "25")
+  expect tab.has_text(css("#wall small"), "Below 61 fps") and verdicts(tab)[1] == "Stopped, by luck"
+  tab.type("Distance to the wall", "425")
+  expect verdicts(tab)[1] == "Goes through"
 }
 
 // At 16 fps the fourth frame ends at 4.5 m, inside the wall. At 17 frames end at 4.24 and 5.29.

@@ -1,5 +1,7 @@
 import test_tabs { BrowserTab, css }
 import ../helpers { number_of, open_still, pip_in }
+import ../rules/frames { Frames }
+import ../rules/units { centimeter, meter_per_second, second }
 
 with test_tabs
 
@@ -81,6 +83,23 @@ test "a rate isn't safe if only its shorter frames fit the wall" {
   expect tab.has_text(css("#wall small"), "Below 61 fps") and verdicts(tab)[1] == "Stopped, by luck"
   tab.type("Distance to the wall", "425")
   expect verdicts(tab)[1] == "Goes through"
+}
+
+// The walls are the thinnest that the machine's longest move fits in, and a centimeter thinner.
+test "at any speed and rate, a card says just ‘Stopped’ if no move is longer than the wall" {
+  for rate in machines.slowest_rate..=machines.fastest_rate {
+    frames = Frames.steady(rate, second)
+    for speed in 10..=30 {
+      move = speed * meter_per_second * frames.length(frames.longest())
+      enough = move.ceil_div(centimeter)
+      for thickness in [enough, enough - 1] {
+        setup = Dash { speed, thickness }
+        run = machines.plain_run(setup.scene(), dash.duration, rate)
+        card = describe(Trial { machine: :laptop, rate, run }, setup)
+        expect (card.verdict == "Stopped") == (thickness == enough)
+      }
+    }
+  }
 }
 
 // At 16 fps the fourth frame ends at 4.5 m, inside the wall. At 17 frames end at 4.24 and 5.29.

@@ -65,6 +65,19 @@ pub proof fn safe_rate_is_safe(dash: Dash, rate: Rate) {
   }
 }
 
+// Below the safe rate it really is luck. Wherever the wall stands, the longest frame takes her
+// through it if that frame starts just short of it.
+pub proof fn slower_is_luck(dash: Dash, rate: Rate, before: State) {
+  require dash.speed > 0 and dash.is_on_track()
+  require dash.is_held(before) and before.at.x == dash.distance * centimeter - 1
+
+  claim if dash.safe_rate() returns safe {
+    if dash.scene().update(before, longest_frame_at(rate), :end_point) returns after {
+      rate >= safe or after.at.x >= (dash.distance + dash.thickness) * centimeter
+    }
+  }
+}
+
 spec fn Dash.is_on_track(self) -> Bool {
   @thickness > 0 and @distance >= 0 and (@distance + @thickness) * centimeter <= track.right
 }

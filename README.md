@@ -46,7 +46,7 @@ These are proved too.
 - **A picture agrees with the game.** There's one at each boundary, with that boundary's time and the number of updates run by then. It's at the latest state. With blending it's between the last two, as far as the clock has got into the next step, to within a ten-millionth of a meter. The picture for a moment is the latest one so far (`picture_at`).
 - **A swept run that starts outside the solids goes through none.** That holds because each move is checked, and shortened until it's clear. The shortening always ends, and no move goes further than her speed takes her.
 - **Nothing stops her in the open.** A move is shortened only if a solid is in its way, and then it ends on a surface (`move_toward`). An update that starts and ends in the open air takes her just as far as her speeds do, until she has fallen out of the world (`Scene.update`). How far she gets along a surface, as when she runs on the floor up to a wall, is only tested.
-- **Figure 3's safe rate** is the lowest at which a frame, rounded up to a tenth of a millisecond, moves her less than the wall is thick (`safe_rate`). At that rate or above, no dash goes through a wall anywhere on the track (`safe_rate_is_safe`).
+- **Figure 3's safe rate** is the lowest at which a frame, rounded up to a tenth of a millisecond, moves her no further than the wall is thick (`safe_rate`). At that rate or above, no dash goes through a wall anywhere on the track (`safe_rate_is_safe`). Below it, such a frame takes her through if it starts just short of the wall (`slower_is_luck`). That a card speaks of luck only below that rate is only tested.
 - **Frames.** A steady rate's boundaries don't drift. Dragging keeps the boundaries in order, and keeps the total time. If no frame was shorter than 4 ms, then none is after a drag to a time that's within reach (`dragged`, `within_reach`).
 
 ## What's only tested
@@ -60,7 +60,6 @@ The engine's `require` lines, such as that a frame's length isn't negative, are 
 
 ## Questions for the owner
 
-- Should a move that's exactly as long as the wall is thick count as safe? At 18 m/s and 18 cm, figure 3 says "Stopped, by luck" at 100 and 101 fps, though no place for the wall lets her through, and the essay says that luck begins with a move that's longer than the wall. An earlier ticket asked for this. The alternative is a safe rate of 100 fps there.
 - Should figure 5 play the whole slide? It loops after the jump's 1.2 s, so with no cures the laptop's Pip is still about 30 cm short of where the panel says she stops. The alternative is a 3 s loop, in which the other three panels would be done well before the end.
 - Should the keyboard be able to place a boundary to the millisecond, as a mouse can? The arrow keys move it by 10 ms, which is enough for all three dares.
 - Should the reader's frames and their run of the level survive a reload? Nothing is saved, and a new run replaces the last one and the designer's.
@@ -73,7 +72,7 @@ The engine's `require` lines, such as that a frame's length isn't negative, are 
 - A dragged boundary swallows any that it passes, and no frame can be made shorter than 4 ms.
 - A dare is ticked off only by a drag or a key that changes the frames. The reader's choice of boundary holds only for the frames that it was made in, and in any others the handle is at the end of the longest frame.
 - A machine's run of the level is over once it has reached the flag or fallen. Its trail and rings stop there, though Pip is still drawn while the others finish.
-- A move that's exactly as long as the wall is thick doesn't count as safe, though Pip is stopped then too, if only by ending a frame right on the wall's face.
+- A move that's exactly as long as the wall is thick is safe, since a Pip who ends a frame right on the wall's face is blocked there.
 - Only whole steps are dropped, and the remainder is always carried.
 - Blending goes off with fixed steps, since there's nothing to blend without them.
 - Figures play only while they're on the screen. With reduced motion, they start paused. Nothing is saved.

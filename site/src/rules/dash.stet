@@ -25,16 +25,16 @@ pub fn Dash.scene(self) -> Scene {
   Scene { solids: [track, wall], start: Point { x: 0, y: 0 }, speed: @speed * meter_per_second }
 }
 
-// The lowest frame rate at which a frame's move is shorter than the wall is thick. Frames are
+// The lowest frame rate at which a frame's move is no longer than the wall is thick. Frames are
 // whole ticks, so it's the longest of them that counts.
 pub fn Dash.safe_rate(self) -> Int {
   require @speed > 0 and @thickness > 0
   claim every rate: Rate {
     (rate >= result)
-      == (@speed * meter_per_second * longest_frame_at(rate) < @thickness * centimeter)
+      == (@speed * meter_per_second * longest_frame_at(rate) <= @thickness * centimeter)
   }
 
-  longest_safe_frame = (@thickness * centimeter - 1) / (@speed * meter_per_second)
+  longest_safe_frame = @thickness * centimeter / (@speed * meter_per_second)
   second.ceil_div(longest_safe_frame)
 }
 
@@ -91,9 +91,10 @@ spec fn Dash.is_held(self, state: State) -> Bool {
     and state.presses_read == 0
 }
 
-// A move that's shorter than the wall is thick ends before the wall, or is stopped at it.
+// A move that's no longer than the wall is thick ends before the wall, or is stopped at it. It
+// could reach the far face only by starting on the near one, and there she's blocked.
 proof fn stays_held(dash: Dash, before: State, length: Time) {
   require dash.is_on_track() and dash.is_held(before)
-  require 0 < before.speed * length < dash.thickness * centimeter
+  require 0 < before.speed * length <= dash.thickness * centimeter
   claim if dash.scene().update(before, length, :end_point) returns after { dash.is_held(after) }
 }

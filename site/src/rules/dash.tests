@@ -28,8 +28,8 @@ test "a dash is flagged if it ends beyond the wall, and otherwise it ends agains
   }
 }
 
-// 18 m/s is 20 cm a frame at 90 fps.
+// 18 m/s is 20 cm in 11.11 ms, and at 90 fps some frames are 11.2.
 expect Dash {}.safe_rate() == 91
 
-// 18 m/s is 18 cm in 10 ms, and at 101 fps one frame in each second is still that long.
-expect Dash { thickness: 18 }.safe_rate() == 102
+// 18 m/s is 18 cm in 10 ms, which is every frame at 100 fps.
+expect Dash { thickness: 18 }.safe_rate() == 100

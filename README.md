@@ -47,6 +47,7 @@ These are proved too.
 - **A swept run that starts outside the solids goes through none.** That holds because each move is checked, and shortened until it's clear. The shortening always ends, and no move goes further than her speed takes her.
 - **Nothing stops her in the open.** A move is shortened only if a solid is in its way, and then it ends on a surface (`move_toward`). An update that starts and ends in the open air takes her just as far as her speeds do, until she has fallen out of the world (`Scene.update`). How far she gets along a surface, as when she runs on the floor up to a wall, is only tested.
 - **Figure 3's safe rate** is the lowest at which a frame, rounded up to a tenth of a millisecond, moves her no further than the wall is thick (`safe_rate`). At that rate or above, no dash goes through a wall anywhere on the track (`safe_rate_is_safe`). Below it, such a frame takes her through if it starts just short of the wall (`slower_is_luck`). That a card speaks of luck only below that rate is only tested.
+- **Pip is said never to leave the floor** just when no update has her above it, for any frames with no cures, as in figures 1 and 2. That's just when the first frame lasts 440 ms or more (`grounded_by_first_frame`). The first half holds for any other run that goes through nothing, such as figure 6's (`outcome`). That figure 2 then explains it, and counts it as missing the ledge, is only tested.
 - **Frames.** A steady rate's boundaries don't drift. Dragging keeps the boundaries in order, and keeps the total time. If no frame was shorter than 4 ms, then none is after a drag to a time that's within reach (`dragged`, `within_reach`).
 
 ## What's only tested

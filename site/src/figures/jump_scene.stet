@@ -78,7 +78,7 @@ pub view JumpOverFrames(frames: Frames, run: Run, time: Time) {
 fn under(time: Time) -> F64 { across(jump.run_speed * time) }
 
 pub table tone_of(outcome: Outcome) -> Tone {
-  :landed                          => :good
-  :missed or :unfinished           => :warn
-  :through_ledge or :through_floor => :bad
+  :landed                             => :good
+  :missed or :grounded or :unfinished => :warn
+  :through_ledge or :through_floor    => :bad
 }

@@ -1,3 +1,5 @@
+.reason { margin: 0; padding: 0 1.25rem 0.9rem; color: var(--warn); font-size: 0.9rem }
+
 .dares {
   display: flex;
   flex-wrap: wrap;
@@ -13,3 +15,7 @@
 .done { color: var(--good) }
 .link { color: var(--dim); font-size: 0.8rem; text-decoration: underline }
 .small { margin-left: auto }
+
+@media (max-width: 700px) {
+  .reason { padding-inline: 1rem }
+}

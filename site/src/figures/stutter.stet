@@ -10,10 +10,10 @@ import ../rules/game_loop
 import ../rules/jump { Outcome }
 import ./jump_scene { JumpOverFrames, tone_of }
 
-table Dare | goal: Outcome  | label: Str             | from_ms: Int | to_ms: Int {
-  miss     | :missed        | "miss the ledge"       | 200          | 350
-  ledge    | :through_ledge | "go through the ledge" | 600          | 750
-  floor    | :through_floor | "go through the floor" | 400          | 770
+table Dare | goals: List<Outcome> | label: Str             | from_ms: Int | to_ms: Int {
+  miss     | [:missed, :grounded] | "miss the ledge"       | 200          | 350
+  ledge    | [:through_ledge]     | "go through the ledge" | 600          | 750
+  floor    | [:through_floor]     | "go through the floor" | 400          | 770
 }
 
 const first_frames = jump.stutter(200, 260)
@@ -42,10 +42,16 @@ pub view Stutter() {
       <Readout label="Frame counter says" text="{@frames.average_rate()} fps"/>
       <Readout label="Peaks too low by" text={words.centimeters(jump.true_peak - jump.peak(@run))}/>
     </Readouts>
+    // This comes and goes during a drag, so it has to be below the strip.
+    if @outcome == :grounded {
+      <p class="reason">
+        "The first frame was so long that its gravity used up her whole jump before she moved."
+      </p>
+    }
     <div class="dares">
       <span>"Can you make her…"</span>
       for dare in Dare.all {
-        is_done = @found.has(dare.goal)
+        is_done = dare.goals.any(goal => @found.has(goal))
         <span class="dare" class.done={is_done}>
           <Icon name={if is_done { icons.circle_check } else { icons.circle }}/>
           <span>{dare.label}</span>

@@ -5,6 +5,7 @@ with test_tabs
 
 const strip = css("#stutter .strip")
 const reset = css("#stutter button", text: "Reset")
+const reason = css("#stutter .reason")
 
 // The jump peaks at 433 ms, by when 22 frames have lost 6.1 cm and the stutter 3.6 cm.
 const at_first: List<Text> = ["Lands on the ledge", "60.0 ms", "58 fps", "10 cm"]
@@ -35,6 +36,43 @@ test "stretching the stutter makes Pip miss the ledge, and ticks that dare off" 
 
   tab.click(reset)
   expect readouts(tab) == at_first and tab.count(css("#stutter .done")) == 1
+}
+
+// The first boundary is at 16.6 ms. A first frame of 436.6 ms leaves her 0.068 m/s, to rise 3 cm.
+test "a first frame that takes the whole jump is explained, and wins the dare to miss the ledge" {
+  tab = open_still()
+  expect not tab.is_visible(reason)
+  drag_boundary(tab, "#stutter", 16.6, 446.6)
+  expect readouts(tab) == ["Never leaves the floor", "446.6 ms", "38 fps", "194 cm"]
+  expect tab.texts(css("#stutter dd.tone-warn")) == ["Never leaves the floor"]
+  expect tab.has_text(reason, "its gravity used up her whole jump before she moved")
+  expect tab.count(css("#stutter .done")) == 1
+  expect tab.has_text(css("#stutter .done"), "miss the ledge")
+
+  tab.press("left")
+  expect readouts(tab) == ["Misses the ledge", "436.6 ms", "38 fps", "191 cm"]
+  expect not tab.is_visible(reason)
+}
+
+// The boundary from 260 ms swallows those before it, and so becomes the first.
+test "a first frame of exactly 440 ms takes the whole jump too" {
+  tab = open_still()
+  drag_boundary(tab, "#stutter", 260.0, 10.0)
+  drag_boundary(tab, "#stutter", 10.0, 440.0)
+  expect readouts(tab)[..2] == ["Never leaves the floor", "440.0 ms"] and tab.is_visible(reason)
+}
+
+test "the strip stays put while the explanation comes and goes during a drag" {
+  (width, height) = each((1280, 860), (390, 800))
+  tab = open_still()
+  tab.resize(width, height)
+  point_at_time(tab, "#stutter", 16.6)
+  place = tab.bounding_box(strip)
+  tab.pointer_down()
+  for ms in [500.0, 400.0, 1100.0] {
+    point_at_time(tab, "#stutter", ms)
+    expect tab.is_visible(reason) == (ms > 440.0) and tab.bounding_box(strip) == place
+  }
 }
 
 test "each ‘show me’ does what it says, and doesn't count as the reader's own" {

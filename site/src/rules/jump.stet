@@ -2,7 +2,7 @@
 import ./frames { Frames }
 import ./game_loop { Run }
 import ./geometry { Point, Solid }
-import ./physics { Scene, gravity, tuned_rate }
+import ./physics { Scene, State, gravity, tuned_rate }
 import ./units { Length, Speed, Time, centimeter, meter, meter_per_second, millisecond }
 
 pub const duration: Time = 1200 * millisecond
@@ -48,6 +48,7 @@ pub fn true_curve() -> List<Point> {
 pub table Outcome | label: Str {
   landed          | "Lands on the ledge"
   missed          | "Misses the ledge"
+  grounded        | "Never leaves the floor"
   through_ledge   | "Goes through the ledge"
   through_floor   | "Falls through the floor"
   unfinished      | "Still in the air"
@@ -60,15 +61,75 @@ pub fn outcome(run: Run) -> Outcome {
   claim (result is :through_floor | :through_ledge)
     == flags.any(skip => skip.solid == floor or skip.solid == ledge)
 
+  // Otherwise she's said never to leave the floor just when no update has her above it.
+  claim if result is not :through_floor | :through_ledge {
+    (result == :grounded) == never_rises(run)
+  }
+
   end = run.last_state().at
   if has_skipped(run, floor) { return :through_floor }
   if has_skipped(run, ledge) { return :through_ledge }
+  if peak(run) <= floor.top { return :grounded }
   if not scene.is_standing(end) { return :unfinished }
   if end.y == ledge.top { :landed } else { :missed }
 }
 
 fn has_skipped(run: Run, solid: Solid) -> Bool {
   run.states.any(state => state.skips.any(skip => skip.solid == solid))
+}
+
+spec fn never_rises(run: Run) -> Bool {
+  every state in run.states { state.at.y <= floor.top }
+}
+
+// With no cures and any frames, she's said never to leave the floor just when no update has her
+// above it. That's just when the first frame lasts 440 ms or more, so the page can blame it.
+pub proof fn grounded_by_first_frame(frames: Frames) {
+  claim if game_loop.run_per_frame(scene, frames, :end_point) returns run {
+    if outcome(run) returns said {
+      (said == :grounded) == never_rises(run)
+        and never_rises(run) == (frames.length(0) >= 440 * millisecond)
+    }
+  }
+
+  if game_loop.run_per_frame(scene, frames, :end_point) returns run {
+    first_update_decides(frames.length(0))
+    if frames.length(0) >= 440 * millisecond {
+      // Each later frame hands on what held at its start.
+      prove every frame in 1..frames.count() {
+        not has_lost_jump(run.states[frame]) or has_lost_jump(run.states[frame + 1])
+      } by {
+        if has_lost_jump(run.states[frame]) { stays_down(run.states[frame], frames.length(frame)) }
+      }
+
+      prove every n in 1..run.states.size { has_lost_jump(run.states[n]) }
+    } else {
+      prove run.states[1].at.y > floor.top
+    }
+  }
+}
+
+// Her one press has been read, and she's on the floor or has run off the end of it.
+spec fn has_lost_jump(state: State) -> Bool {
+  state.time > 0
+    and state.presses_read == 1
+    and state.skips.is_empty()
+    and state.speed == run_speed
+    and state.climb <= 0
+    and state.at.x >= 0
+    and (state.at.y == floor.top or (state.at.y < floor.top and state.at.x > floor.right))
+}
+
+proof fn first_update_decides(length: Time) {
+  require length > 0
+  claim if scene.update(scene.first_state(), length, :end_point) returns after {
+    if length >= 440 * millisecond { has_lost_jump(after) } else { after.at.y > floor.top }
+  }
+}
+
+proof fn stays_down(before: State, length: Time) {
+  require has_lost_jump(before) and length > 0
+  claim if scene.update(before, length, :end_point) returns after { has_lost_jump(after) }
 }
 
 // The highest place that any update left her in.

@@ -32,6 +32,14 @@ test "where a stutter comes decides what goes wrong" {
   expect stuttered(1010, 1190) == :landed
 }
 
+test "a first frame of 440 ms or more takes the whole jump, and a tick less leaves some" {
+  steady = Frames.steady(tuned_rate, duration)
+  for (ticks, expected) in [(4399, Outcome.missed), (4400, :grounded), (11_960, :grounded)] {
+    frames = steady.dragged(steady.boundaries[1], ticks)
+    expect outcome(game_loop.run_per_frame(scene, frames, :end_point)) == expected
+  }
+}
+
 type Millisecond = Int where 0 <= it <= 1200
 
 test "however the frames are dragged, the verdict agrees with where she ends up" (
@@ -45,6 +53,7 @@ test "however the frames are dragged, the verdict agrees with where she ends up"
 
   plain = game_loop.run_per_frame(scene, frames, :end_point)
   expect (outcome(plain) == :through_floor) == (plain.last_state().at.y <= floor.bottom)
+  expect (outcome(plain) == :grounded) == plain.states.all(state => state.at.y == 0)
   expect peak(plain) <= true_peak
 
   // With the cures, a stutter can only make her late.

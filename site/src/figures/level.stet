@@ -1,5 +1,5 @@
 // The pictures of the playable level.
-import ../parts/scenery { Backdrop, Goal, Pip, SkipFlags, Solids, Trail, across }
+import ../parts/scenery { Backdrop, Pip, SkipFlags, Solids, Trail, across }
 import ../rules/course
 import ../rules/machines { Trial }
 import ../rules/physics { Scene }
@@ -33,15 +33,15 @@ pub view Level(scene: Scene, trials: [Trial], time: Time, has_trails: Bool) {
     <Backdrop left={level_left} right={level_left + level_width}/>
     <Contents scene={scene} trials={trials} time={time} has_trails={has_trails}/>
   </svg>
-  <svg class="drawing overview" viewBox="{level_left} -400 {level_width} 490" aria-hidden="true">
-    <rect class="lens" x={@left} y="-400" width={camera_width} height="490"/>
+  <svg class="drawing overview" viewBox="{level_left} -490 {level_width} 580" aria-hidden="true">
+    <rect class="lens" x={@left} y="-490" width={camera_width} height="580"/>
     <Contents scene={scene} trials={trials} time={time} has_trails={has_trails}/>
   </svg>
 }
 
 view Contents(scene: Scene, trials: [Trial], time: Time, has_trails: Bool) {
   <Solids solids={scene.solids}/>
-  <Goal x={course.finish_line}/>
+  <Flag/>
   for trial in trials if has_trails {
     played = course.played(trial.run)
     <g class="machine-{trial.machine.name}"><Trail states={played}/><SkipFlags states={played}/></g>
@@ -51,4 +51,12 @@ view Contents(scene: Scene, trials: [Trial], time: Time, has_trails: Bool) {
       <Pip scene={scene} run={trial.run} time={time}/>
     </g>
   }
+}
+
+// The cloth flies higher than Pip's head gets, even if she leaps over the line.
+view Flag() {
+  <g transform="translate({across(course.finish_line)})">
+    <path class="pole" d="M0,0 V-365"/>
+    <path class="cloth" d="M0,-365 l130,50 l-130,50 z"/>
+  </g>
 }

@@ -1,4 +1,4 @@
-import test_tabs { BrowserTab, becomes_true, css, wait }
+import test_tabs { BoundingBox, BrowserTab, becomes_true, css, wait }
 import ../helpers { attribute_of, open_still, pip_in, points_of }
 import ../rules/geometry { Point }
 import ../rules/machines { Machine }
@@ -195,6 +195,43 @@ test "the camera stays with a machine that's still running, after the others hav
   (left, _) = attribute_of(tab, ".camera", "viewBox").cut(' ')
   expect left.to_float().map(x => x.round() + 230.0) == F64(gaming_pip(tab).0)
   expect pip_in(tab, ".camera .runner.machine-laptop").1 < -100
+}
+
+fn is_inside(inner: BoundingBox, outer: BoundingBox) -> Bool {
+  outer.x <= inner.x
+    and inner.x + inner.width <= outer.x + outer.width
+    and outer.y <= inner.y
+    and inner.y + inner.height <= outer.y + outer.height
+}
+
+fn expect_plain_flag(tab: BrowserTab) {
+  for picture in [".camera", ".overview"] {
+    cloth = tab.bounding_box(css("{picture} .cloth"))
+    expect is_inside(cloth, tab.bounding_box(css(picture)))
+    expect cloth.width >= 10.0 and cloth.height >= 10.0
+    expect not tab.bounding_boxes(css("{picture} .pip")).any(pip => pip.overlaps(cloth))
+  }
+}
+
+test "the flag is at the finish, and its cloth is clear of two Pips there, or all four" {
+  (width, height) = each((1280, 860), (390, 800))
+  tab = open_level()
+  tab.resize(width, height)
+  expect verdicts(tab) == [flag, flag, "Falls at 27.50 m", "Falls at 27.99 m"]
+  expect attribute_of(tab, ".camera g:has(> .pole)", "transform") == "translate(3900)"
+  expect_plain_flag(tab)
+  tab.click(switch("fixed_steps"))
+  tab.press_in(css("#playground [aria-label=Time]"), "end")
+  expect places_across(tab).all(x => x >= 3900)
+  expect_plain_flag(tab)
+}
+
+test "the flag's cloth is clear of Pips who pass it at the top of a jump" {
+  tab = open_level()
+  play(tab, [1850, 3200, 4750, 7350])
+  seek(tab, 7800)
+  expect gaming_pip(tab).0 > 3880 and gaming_pip(tab).1 > 195
+  expect_plain_flag(tab)
 }
 
 test "a card counts every solid that was skipped, and waits for its machine to show the end" {

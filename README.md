@@ -74,6 +74,7 @@ The engine's `require` lines, such as that a frame's length isn't negative, are 
 - A dare is ticked off only by a drag or a key that changes the frames. The reader's choice of boundary holds only for the frames that it was made in, and in any others the handle is at the end of the longest frame.
 - A machine's run of the level is over once it has reached the flag or fallen. Its trail and rings stop there, though Pip is still drawn while the others finish.
 - Figure 8's flag is tall enough that its cloth clears a Pip who leaps over the finish, in both pictures.
+- In a window under 580 pixels wide, figure 8's large picture shows 8 m of the level in place of 13, with 5.7 m ahead of the Pip that it follows, or all that's left. At 390 pixels she's about 27 tall.
 - A move that's exactly as long as the wall is thick is safe, since a Pip who ends a frame right on the wall's face is blocked there.
 - Only whole steps are dropped, and the remainder is always carried.
 - Blending goes off with fixed steps, since there's nothing to blend without them.

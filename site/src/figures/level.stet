@@ -1,4 +1,5 @@
 // The pictures of the playable level.
+import viewport
 import ../parts/scenery { Backdrop, Pip, SkipFlags, Solids, Trail, across }
 import ../rules/course
 import ../rules/machines { Trial }
@@ -8,33 +9,43 @@ import ../rules/units { Time, meter }
 // In centimeters.
 const level_left = -400
 const level_width = 4800
-const camera_width = 1300
 const camera_lead = 230.0
 
+// A camera shows `width` centimeters, and nothing past `limit`. The close one goes on to the end of
+// the last block, so as to have 5 m in view ahead of a Pip who's at the flag.
+table Camera | width: Int | limit: Int {
+  wide       | 1300       | level_left + level_width
+  close      | 800        | 4800
+}
+
+// In a window with fewer pixels across than this, the wide camera's Pips are too small.
+const wide_window = 580
+
 // The camera follows the fastest machine that hasn't fallen, or else the one that got furthest.
-fn camera_left(trials: [Trial], time: Time) -> F64 {
+fn Camera.left(self, trials: [Trial], time: Time) -> F64 {
   places = trials.map(trial => trial.run.picture_at(time).at)
   followed = places.first_where(at => at.y > -meter)
     else places.max_by(at => at.x)
     else panic("there are machines to follow")
-  min(across(followed.x) - camera_lead, F64(level_left + level_width - camera_width))
+  min(across(followed.x) - camera_lead, F64(@limit - @width))
 }
 
 // The trails would give away what's coming, so they can be left out.
 pub view Level(scene: Scene, trials: [Trial], time: Time, has_trails: Bool) {
-  live left = camera_left(trials, time)
+  live camera = if viewport.width < wide_window { Camera.close } else { Camera.wide }
+  live left = @camera.left(trials, time)
 
   <svg
     class="drawing camera"
-    viewBox="{@left} -410 {camera_width} 490"
+    viewBox="{@left} -410 {@camera.width} 490"
     role="img"
     aria-label="The level, with a Pip for each machine"
   >
-    <Backdrop left={level_left} right={level_left + level_width}/>
+    <Backdrop left={level_left} right={@camera.limit}/>
     <Contents scene={scene} trials={trials} time={time} has_trails={has_trails}/>
   </svg>
   <svg class="drawing overview" viewBox="{level_left} -490 {level_width} 580" aria-hidden="true">
-    <rect class="lens" x={@left} y="-490" width={camera_width} height="580"/>
+    <rect class="lens" x={@left} y="-490" width={@camera.width} height="580"/>
     <Contents scene={scene} trials={trials} time={time} has_trails={has_trails}/>
   </svg>
 }

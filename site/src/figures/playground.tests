@@ -1,5 +1,5 @@
 import test_tabs { BoundingBox, BrowserTab, becomes_true, css, wait }
-import ../helpers { attribute_of, open_still, pip_in, points_of }
+import ../helpers { attribute_of, number_of, open_still, pip_in, points_of }
 import ../rules/geometry { Point }
 import ../rules/machines { Machine }
 import ../rules/units { centimeter, millisecond }
@@ -232,6 +232,47 @@ test "the flag's cloth is clear of Pips who pass it at the top of a jump" {
   seek(tab, 7800)
   expect gaming_pip(tab).0 > 3880 and gaming_pip(tab).1 > 195
   expect_plain_flag(tab)
+}
+
+// The camera's left edge and its width, in centimeters.
+fn camera_span(tab: BrowserTab) -> (F64, F64) {
+  numbers =
+    attribute_of(tab, ".camera", "viewBox").words().list().filter_map(word => word.to_float())
+  (numbers[0], numbers[2])
+}
+
+fn expect_close_view(tab: BrowserTab) {
+  pips = tab.bounding_boxes(css(".camera .pip"))
+  expect pips.size == 4 and pips.all(pip => pip.height >= 24.0)
+  expect is_inside(pips[Int(Machine.gaming)], tab.bounding_box(css(".camera")))
+  (left, width) = camera_span(tab)
+  expect left + width >= F64(gaming_pip(tab).0) + 500.0
+}
+
+// A jump is at its top 450 ms after the press.
+test "on a phone the Pips are 24 pixels tall, and the one that's followed has 5 m in view" {
+  tab = open_level()
+  tab.resize(390, 800)
+  expect_close_view(tab)
+  for ms in 0..=7800 by 650 {
+    seek(tab, ms)
+    expect_close_view(tab)
+  }
+
+  for press in course.designers_presses {
+    seek(tab, press / millisecond + 450)
+    expect gaming_pip(tab).1 > 195
+    expect_close_view(tab)
+  }
+}
+
+test "the camera draws back in a wider window, but never so far that the Pips are too small" {
+  tab = open_level()
+  for (width, shown) in [(360, 800.0), (579, 800.0), (580, 1300.0), (1280, 1300.0)] {
+    tab.resize(width, 800)
+    expect camera_span(tab).1 == shown and number_of(tab, ".lens", "width") == shown
+    expect tab.bounding_boxes(css(".camera .pip")).all(pip => pip.height >= 24.0)
+  }
 }
 
 test "a card counts every solid that was skipped, and waits for its machine to show the end" {

@@ -75,6 +75,7 @@ The engine's `require` lines, such as that a frame's length isn't negative, are 
 - A machine's run of the level is over once it has reached the flag or fallen. Its trail and rings stop there, though Pip is still drawn while the others finish.
 - Figure 8's flag is tall enough that its cloth clears a Pip who leaps over the finish, in both pictures.
 - In a window under 580 pixels wide, figure 8's large picture shows 8 m of the level in place of 13, with 5.7 m ahead of the Pip that it follows, or all that's left. At 390 pixels she's about 27 tall.
+- The words in figure 5's drawings are enlarged in any narrow panel, to over 10 pixels in a window that's 390 wide. The label on its bars is shortened there.
 - A move that's exactly as long as the wall is thick is safe, since a Pip who ends a frame right on the wall's face is blocked there.
 - Only whole steps are dropped, and the remainder is always carried.
 - Blending goes off with fixed steps, since there's nothing to blend without them.

@@ -1,5 +1,5 @@
 // Ways for page tests to read a figure back.
-import test_tabs { BrowserTab, css, open_blank_tab }
+import test_tabs { BoundingBox, BrowserTab, css, open_blank_tab }
 
 // With reduced motion every figure starts paused at its end, so nothing moves unless a test asks.
 pub fn open_still() -> BrowserTab {
@@ -31,6 +31,13 @@ pub fn points_of(tab: BrowserTab, selector: Str) -> List<(Int, Int)> {
 pub fn pip_in(tab: BrowserTab, selector: Str) -> (Int, Int) {
   transform = attribute_of(tab, "{selector} .pip", "transform")
   read_point(transform.replace("translate(", "").replace(")", ""))
+}
+
+pub fn is_inside(inner: BoundingBox, outer: BoundingBox) -> Bool {
+  outer.x <= inner.x
+    and inner.x + inner.width <= outer.x + outer.width
+    and outer.y <= inner.y
+    and inner.y + inner.height <= outer.y + outer.height
 }
 
 // Moves the pointer to a time on a figure's strip of frames, which is 1,200 ms long.

@@ -42,3 +42,11 @@
   .outcome { font-size: 0.68rem }
   .finding { padding: 0.2rem 0.4rem; font-size: 0.72rem }
 }
+
+/* These sizes come to over 10 pixels in a window that's 390 wide. The lanes need less, since
+   they're drawn at a larger scale and enlarge their own labels. */
+@container (max-width: 14rem) {
+  .panel :global(.drawing) { font-size: 47px }
+  .panel:is(.problem-friction, .problem-wall) :global(.drawing) { font-size: 35px }
+  .spare { display: none }
+}

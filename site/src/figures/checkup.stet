@@ -109,7 +109,7 @@ view Moves(scene: Scene, run: Run, time: Time) {
   >
     <Solids solids={scene.solids}/>
     <Pip scene={scene} run={run} time={time}/>
-    <text y="52">"Distance drawn in each frame, at 60 fps"</text>
+    <text y="52">"Distance "<tspan class="spare">"drawn in "</tspan>"each frame, at 60 fps"</text>
     for i, move in @moves key i {
       height = max(5.0, 11.0 * across(move))
       <rect

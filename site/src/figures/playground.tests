@@ -1,5 +1,5 @@
-import test_tabs { BoundingBox, BrowserTab, becomes_true, css, wait }
-import ../helpers { attribute_of, number_of, open_still, pip_in, points_of }
+import test_tabs { BrowserTab, becomes_true, css, wait }
+import ../helpers { attribute_of, is_inside, number_of, open_still, pip_in, points_of }
 import ../rules/geometry { Point }
 import ../rules/machines { Machine }
 import ../rules/units { centimeter, millisecond }
@@ -195,13 +195,6 @@ test "the camera stays with a machine that's still running, after the others hav
   (left, _) = attribute_of(tab, ".camera", "viewBox").cut(' ')
   expect left.to_float().map(x => x.round() + 230.0) == F64(gaming_pip(tab).0)
   expect pip_in(tab, ".camera .runner.machine-laptop").1 < -100
-}
-
-fn is_inside(inner: BoundingBox, outer: BoundingBox) -> Bool {
-  outer.x <= inner.x
-    and inner.x + inner.width <= outer.x + outer.width
-    and outer.y <= inner.y
-    and inner.y + inner.height <= outer.y + outer.height
 }
 
 fn expect_plain_flag(tab: BrowserTab) {

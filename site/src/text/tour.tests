@@ -1,5 +1,5 @@
 import test_tabs { BrowserTab, css, wait }
-import ../helpers { number_of, open_still, points_of }
+import ../helpers { is_inside, number_of, open_still, points_of }
 
 with test_tabs
 
@@ -84,6 +84,30 @@ test "on a phone the figure stays at the top, and leaves room for the words" {
   figure = tab.bounding_box(css("#checkup"))
   expect figure.y == 0.0 and figure.height < 480.0
   expect outcomes(tab)[2] == "Cured by swept checks"
+}
+
+// A test can measure only a text's box, which for type of 10 pixels is up to 12 high.
+test "on a phone the drawings' words are at least 10 pixels, whole, and clear of each other" {
+  tab = open_still()
+  tab.resize(390, 800)
+  for stop in Stop.all {
+    scroll_to(tab, stop.name, y: 480.0)
+    for (problem, count) in [("jump", 1), ("friction", 4), ("wall", 4), ("judder", 1)] {
+      drawing = tab.bounding_box(css(".problem-{problem} .drawing"))
+      texts = tab.bounding_boxes(css(".problem-{problem} text"))
+      expect texts.size == count and is_inside(drawing, tab.bounding_box(css(".problem-{problem}")))
+      for i, text in texts {
+        expect text.height.round() >= 12.0 and is_inside(text, drawing)
+        expect not texts[..i].any(other => other.overlaps(text))
+      }
+    }
+
+    // The stop's own words fit between the figure and the bottom of the window.
+    figure = tab.bounding_box(css("#checkup"))
+    for passage in tab.bounding_boxes(css(".stop-{stop.name}.current > :is(h2, h3, p)")) {
+      expect figure.y + figure.height <= passage.y and passage.y + passage.height <= 800.0
+    }
+  }
 }
 
 test "all four panels show in a small window, and on a phone that's on its side" {

@@ -59,12 +59,6 @@ These are proved too.
 
 The engine's `require` lines, such as that a frame's length isn't negative, are checked at run time.
 
-## Questions for the owner
-
-- Should figure 5 play the whole slide? It loops after the jump's 1.2 s, so with no cures the laptop's Pip is still about 30 cm short of where the panel says she stops. The alternative is a 3 s loop, in which the other three panels would be done well before the end.
-- Should the keyboard be able to place a boundary to the millisecond, as a mouse can? The arrow keys move it by 10 ms, which is enough for all three dares.
-- Should the reader's frames and their run of the level survive a reload? Nothing is saved, and a new run replaces the last one and the designer's.
-
 ## Decisions
 
 - The brief's "friction changing with speed" is taken to mean the machine's speed.
@@ -79,7 +73,10 @@ The engine's `require` lines, such as that a frame's length isn't negative, are 
 - A move that's exactly as long as the wall is thick is safe, since a Pip who ends a frame right on the wall's face is blocked there.
 - Only whole steps are dropped, and the remainder is always carried.
 - Blending goes off with fixed steps, since there's nothing to blend without them.
-- Figures play only while they're on the screen. With reduced motion, they start paused. Nothing is saved.
+- Figures play only while they're on the screen. With reduced motion, they start paused.
+- Figure 5 loops after 1.2 s, before the laptop's slide is over. Its trail and its words give the whole slide, and figure 4 plays all of it.
+- The arrow keys move a boundary by 10 ms, where a mouse moves it by 1 ms. That's enough to win every dare.
+- Nothing is saved, not even the reader's frames or their run of the level. A new run replaces the last.
 
 ## The code
 

@@ -103,8 +103,6 @@ pub proof fn grounded_by_first_frame(frames: Frames) {
       }
 
       prove every n in 1..run.states.size { has_lost_jump(run.states[n]) }
-    } else {
-      prove run.states[1].at.y > floor.top
     }
   }
 }

@@ -17,6 +17,16 @@ Read it from the top, and play with each figure.
 6. The stutter comes back with every cure on, over an account of where its time goes.
 7. The machines' states are laid side by side after the same step.
 8. You play a level on all four machines with one button, and replay your run under any cures.
+9. You type in your own jump and a player's machine, and are told which cures to ask for.
+
+## Checking your own jump
+
+In figure 9, a *case* is eight numbers and the three switches. An entry that's out of range gets a message, and there are no results until it's mended.
+
+- **A run** is figure 1's jump with those numbers, over a floor and a ledge that don't end on the right. It lasts until an update leaves Pip standing or takes her through the floor, so she's never "Still in the air". Rounding keeps her climb within 1 mm/s of what the gravity gives.
+- **The tries.** There's one for each frame of the steady run, with the long frame in that frame's place. **Only this one long frame is tried:** not two in a jump, and not a shorter or a longer one. With fixed steps, every try at every rate has the same states.
+- **The advice** ignores the switches. Cures are enough if the steady run and every try land under them, and the advice names none that can be spared.
+- **A link** holds the case and the chosen try. One with any part bad or missing says so, and opens the first case.
 
 ## The rules, and what's proved
 

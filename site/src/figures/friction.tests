@@ -36,3 +36,11 @@ test "the chart has each machine's speed, frame by frame" {
   expect laptop[..3] == [(0, 225), (13, 191), (27, 163)] and laptop.last() == (200, 20)
   expect points_of(tab, "#friction .speed.machine-desk")[1] == (3, 191)
 }
+
+test "the words say what raising the factor to a power fixes, and what it doesn't" {
+  tab = open_still()
+  section = css("section:has(+ #friction)")
+  expect tab.has_text(section, "raises the factor to a power of the frame’s length")
+  expect tab.has_text(section, "That fixes the speed")
+  expect tab.has_text(section, "The distance still differs")
+}

@@ -59,5 +59,10 @@ pub view Ice() {
     <p>
       "The usual patch is to scale the friction by the length of the frame. Try it. It gets closer, but now it’s the slow machine that stops short, and with enough friction it never moves at all."
     </p>
+    <p>
+      "A better patch raises the factor to a power of the frame’s length: "
+      <code>"speed *= pow(0.85, 60 × frame_length)"</code>
+      ". That fixes the speed, which is then the same on every machine at the same moment. The distance still differs, since each frame moves her as if she’d been that slow all along."
+    </p>
   </section>
 }

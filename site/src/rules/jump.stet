@@ -2,8 +2,10 @@
 import ./frames { Frames }
 import ./game_loop { Run }
 import ./geometry { Point, Solid }
-import ./physics { Scene, State, gravity, tuned_rate }
-import ./units { Length, Speed, Time, centimeter, meter, meter_per_second, millisecond }
+import ./physics { Scene, State, tuned_rate, usual_gravity }
+import ./units {
+  Length, Speed, Time, centimeter, meter, meter_per_second, millisecond, speed_per_tick,
+}
 
 pub const duration: Time = 1200 * millisecond
 pub const run_speed: Speed = 6 * meter_per_second
@@ -28,10 +30,13 @@ pub const scene = Scene {
 
 // Where the parabola is, with no frames and nothing in the way.
 pub fn true_position(time: Time) -> Point {
-  Point { x: run_speed * time, y: jump_speed * time - gravity * time * time / 2 }
+  Point {
+    x: run_speed * time,
+    y: jump_speed * time - usual_gravity * time * time / (2 * speed_per_tick),
+  }
 }
 
-pub const true_peak: Length = true_position(jump_speed / gravity).y
+pub const true_peak: Length = true_position(jump_speed * speed_per_tick / usual_gravity).y
 
 // The parabola, from the floor until it comes down on the ledge.
 pub fn true_curve() -> List<Point> {

@@ -1,9 +1,9 @@
 // One update of the game, written the way that most games first write it.
 import ./geometry { Fraction, Point, Solid, is_from_to, is_inside_at, is_within }
-import ./units { Length, Speed, Time, meter, meter_per_second, second }
+import ./units { Gravity, Length, Speed, Time, meter, meter_per_second, second, speed_per_tick }
 
-// The Speed that's lost in each tick, which comes to 20 m/s².
-pub const gravity = 2
+// This is 20 m/s².
+pub const usual_gravity: Gravity = 200
 
 // Whatever falls this far has left the game, and stays where it is.
 const bottom_of_world: Length = -4 * meter
@@ -26,6 +26,7 @@ pub data Scene {
   start: Point,
   speed: Speed,
   jump_speed: Speed = 9 * meter_per_second,
+  gravity: Gravity = usual_gravity,
   friction: Friction = :per_update(0),
   presses: List<Time> = [],
 }
@@ -101,14 +102,18 @@ fn Friction.slow(self, speed: Speed, length: Time) -> Speed {
 
 // The whole update's gravity is applied before the move, which is why a long one loses height.
 fn Scene.next_climb(self, before: State, length: Time, is_pressed: Bool = false) -> Speed {
+  lost = @climb_lost_by(before.time + length) - @climb_lost_by(before.time)
   is_standing = @is_standing(before.at)
   if not is_standing {
-    climb = before.climb - gravity * length
+    climb = before.climb - lost
     return if @is_under_ceiling(before.at) { min(climb, 0) } else { climb }
   }
 
-  if is_pressed { max(0, @jump_speed - gravity * length) } else { 0 }
+  if is_pressed { max(0, @jump_speed - lost) } else { 0 }
 }
+
+// It's the total since the game began that's rounded, so that updates' roundings don't add up.
+pub fn Scene.climb_lost_by(self, time: Time) -> Speed { @gravity * time / speed_per_tick }
 
 pub fn Scene.is_standing(self, at: Point) -> Bool {
   @solids.any(solid => at.y == solid.top and solid.left <= at.x <= solid.right)

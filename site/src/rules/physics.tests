@@ -30,6 +30,23 @@ test "a jump rises at 9 m/s, less the update's gravity" {
   expect after(jump, [200]).at == at(200, 100)
 }
 
+type AnyGravity = Gravity where 80 <= it <= 600
+type FrameLength = Time where 1 <= it <= 500
+
+// A gravity of 9.8 m/s² takes 0.98 mm/s in a tick.
+test "under any gravity, rounding never puts her climb 1 mm/s out" (
+  gravity: AnyGravity,
+  lengths: List<FrameLength>,
+) {
+  jump = Scene { ..dash, solids: [floor], gravity, presses: [0] }
+  var state = jump.first_state()
+  for length in lengths + List.filled(600, 69) {
+    state = jump.update(state, length, :swept)
+    expect (100 * state.climb - (900_000 - gravity * state.time)).abs() < 100
+    if jump.is_standing(state.at) { return }
+  }
+}
+
 test "a press in the air does nothing, then or on landing" {
   jump = Scene { ..dash, solids: [floor], presses: [0, 100 * millisecond] }
   expect after(jump, [100, 100]).at == at(200, 120)

@@ -7,6 +7,10 @@ pub type Time = Int
 // In millimeters a second.
 pub type Speed = Int
 
+// In tenths of a meter a second squared. A Gravity of 100 takes a Speed of 1 in each tick, so
+// this is the one unit that needs rounding.
+pub type Gravity = Int
+
 // In ten-millionths of a meter, which is how far a Speed of 1 goes in a tick.
 pub type Length = Int
 
@@ -15,3 +19,4 @@ pub const second: Time = 1000 * millisecond
 pub const meter_per_second: Speed = 1000
 pub const meter: Length = meter_per_second * second
 pub const centimeter: Length = meter / 100
+pub const speed_per_tick: Gravity = 100

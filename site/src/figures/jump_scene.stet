@@ -12,7 +12,7 @@ import ../rules/units { Time }
 const left = -50
 const width = 820
 
-const true_curve = jump.true_curve()
+const true_curve = jump.usual.true_curve()
 
 view JumpScenery() {
   <Backdrop left={left} right={left + width}/>

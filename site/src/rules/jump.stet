@@ -4,7 +4,7 @@ import ./game_loop { Run }
 import ./geometry { Point, Solid }
 import ./physics { Scene, State, tuned_rate, usual_gravity }
 import ./units {
-  Length, Speed, Time, centimeter, meter, meter_per_second, millisecond, speed_per_tick,
+  Gravity, Length, Speed, Time, centimeter, meter, meter_per_second, millisecond, speed_per_tick,
 }
 
 pub const duration: Time = 1200 * millisecond
@@ -20,34 +20,39 @@ pub const ledge = Solid {
   top: 155 * centimeter,
 }
 
-pub const scene = Scene {
-  solids: [floor, ledge],
-  start: Point { x: 0, y: 0 },
-  speed: run_speed,
-  jump_speed,
-  presses: [0],
+// Pip runs from the origin, and jumps at once.
+pub data Jump { run_speed: Speed, jump_speed: Speed, gravity: Gravity, floor: Solid, ledge: Solid }
+
+// The essay's own jump. Figure 9 has the reader's.
+pub const usual = Jump { run_speed, jump_speed, gravity: usual_gravity, floor, ledge }
+pub const scene = usual.scene()
+pub const true_peak: Length = usual.true_position(jump_speed * speed_per_tick / usual_gravity).y
+
+pub fn Jump.scene(self) -> Scene {
+  Scene {
+    solids: [@floor, @ledge],
+    start: Point { x: 0, y: 0 },
+    speed: @run_speed,
+    jump_speed: @jump_speed,
+    gravity: @gravity,
+    presses: [0],
+  }
 }
 
 // Where the parabola is, with no frames and nothing in the way.
-pub fn true_position(time: Time) -> Point {
-  Point {
-    x: run_speed * time,
-    y: jump_speed * time - usual_gravity * time * time / (2 * speed_per_tick),
-  }
+fn Jump.true_position(self, time: Time) -> Point {
+  fall = @gravity * time * time / (2 * speed_per_tick)
+  Point { x: @run_speed * time, y: @jump_speed * time - fall }
 }
 
-pub const true_peak: Length = true_position(jump_speed * speed_per_tick / usual_gravity).y
-
-// The parabola, from the floor until it comes down on the ledge.
-pub fn true_curve() -> List<Point> {
-  var points = List<Point>()
-  for time in 0..duration by 2 * millisecond {
-    point = true_position(time)
-    if ledge.contains(point) { break }
-    points.push(point)
+// The parabola, from the floor until it meets the ledge or the floor again.
+pub fn Jump.true_curve(self) -> List<Point> {
+  var points: List<Point> = [@true_position(0)]
+  loop {
+    (from, to) = (points[points.size - 1], @true_position(points.size * 2 * millisecond))
+    if to.y < @floor.top or @ledge.crossing(from, to) is not none { return points }
+    points.push(to)
   }
-
-  points
 }
 
 pub table Outcome | label: Str {
@@ -59,32 +64,34 @@ pub table Outcome | label: Str {
   unfinished      | "Still in the air"
 }
 
-pub fn outcome(run: Run) -> Outcome {
+pub fn Jump.outcome(self, run: Run) -> Outcome {
   // She's said to go through something only if a move was flagged for it, and always if one was.
   spec flags = run.states.flat_map(state => state.skips)
-  claim (result == :through_floor) == flags.any(skip => skip.solid == floor)
+  claim (result == :through_floor) == flags.any(skip => skip.solid == @floor)
   claim (result is :through_floor | :through_ledge)
-    == flags.any(skip => skip.solid == floor or skip.solid == ledge)
+    == flags.any(skip => skip.solid == @floor or skip.solid == @ledge)
 
   // Otherwise she's said never to leave the floor just when no update has her above it.
   claim if result is not :through_floor | :through_ledge {
-    (result == :grounded) == never_rises(run)
+    (result == :grounded) == @never_rises(run)
   }
 
   end = run.last_state().at
-  if has_skipped(run, floor) { return :through_floor }
-  if has_skipped(run, ledge) { return :through_ledge }
-  if peak(run) <= floor.top { return :grounded }
-  if not scene.is_standing(end) { return :unfinished }
-  if end.y == ledge.top { :landed } else { :missed }
+  if has_skipped(run, @floor) { return :through_floor }
+  if has_skipped(run, @ledge) { return :through_ledge }
+  if peak(run) <= @floor.top { return :grounded }
+  if not @scene().is_standing(end) { return :unfinished }
+  if end.y == @ledge.top { :landed } else { :missed }
 }
+
+pub fn outcome(run: Run) -> Outcome { usual.outcome(run) }
 
 fn has_skipped(run: Run, solid: Solid) -> Bool {
   run.states.any(state => state.skips.any(skip => skip.solid == solid))
 }
 
-spec fn never_rises(run: Run) -> Bool {
-  every state in run.states { state.at.y <= floor.top }
+spec fn Jump.never_rises(self, run: Run) -> Bool {
+  every state in run.states { state.at.y <= @floor.top }
 }
 
 // With no cures and any frames, she's said never to leave the floor just when no update has her
@@ -92,8 +99,8 @@ spec fn never_rises(run: Run) -> Bool {
 pub proof fn grounded_by_first_frame(frames: Frames) {
   claim if game_loop.run_per_frame(scene, frames, :end_point) returns run {
     if outcome(run) returns said {
-      (said == :grounded) == never_rises(run)
-        and never_rises(run) == (frames.length(0) >= 440 * millisecond)
+      (said == :grounded) == usual.never_rises(run)
+        and usual.never_rises(run) == (frames.length(0) >= 440 * millisecond)
     }
   }
 

@@ -15,8 +15,22 @@ test "the peak is 1.936 m on the parabola, 1.72 m at 20 fps and 1.52 m at 10" {
 }
 
 test "the true curve ends on top of the ledge" {
-  end = true_curve().last() else panic("the curve has points")
+  end = usual.true_curve().last() else panic("the curve has points")
   expect end.x > ledge.left and ledge.top <= end.y < ledge.top + centimeter
+}
+
+test "a true curve stops at a ledge of any thinness, or else at the floor" {
+  thin = Jump { ..usual, ledge: Solid { ..ledge, bottom: ledge.top - 1 } }
+  expect thin.true_curve() == usual.true_curve()
+
+  // With half the gravity she's in the air for 1.76 s.
+  floaty = Jump {
+    ..usual,
+    gravity: 100,
+    ledge: Solid { ..ledge, bottom: 5 * meter, top: 6 * meter },
+  }
+
+  expect floaty.true_curve().last() == Point { x: 1056 * centimeter, y: 0 }
 }
 
 fn stuttered(from_ms: Int, to_ms: Int) -> Outcome {

@@ -20,7 +20,7 @@ pub table Cure | label: Str {
 
 pub const stepping = Stepping { step: 20 * millisecond, most_steps: 5 }
 
-spec fn check_under(cures: [Cure]) -> Check {
+pub spec fn check_under(cures: [Cure]) -> Check {
   if cures.has(:sweeping) { :swept } else { :end_point }
 }
 

@@ -15,6 +15,15 @@ pub type Run { pub readonly states: List<State>, pub readonly pictures: List<Pic
     every earlier in 0..later { @pictures[earlier].time < @pictures[later].time }
   }
 
+pub fn Run.new(take states: List<State>, take pictures: List<Picture>) -> Run {
+  proved require pictures.size > 0 and pictures[0].time == 0
+  proved require every later in 0..pictures.size {
+    every earlier in 0..later { pictures[earlier].time < pictures[later].time }
+  }
+
+  Run { states, pictures }
+}
+
 // A run with fixed steps also has its books, as they stood at each boundary.
 pub type FixedRun { pub readonly run: Run, pub readonly ledgers: List<Ledger> }
   claim @ledgers.size == @run.pictures.size
@@ -204,7 +213,7 @@ pub proof fn same_state_at_any_frame_rate(
   }
 }
 
-fn picture_of(states: [State], ledger: Ledger, is_blended: Bool) -> Picture {
+pub fn picture_of(states: [State], ledger: Ledger, is_blended: Bool) -> Picture {
   claim result.time == ledger.elapsed and result.updates == ledger.steps
   claim is_placed(result, states, ledger.stepping.step, is_blended)
 

@@ -1,0 +1,164 @@
+// A jump that's played until Pip is down, however many frames that takes.
+import ./cures { Cure, check_under, stepping }
+import ./frames { Rate }
+import ./game_loop { Picture, Run, is_flagged_truly, is_placed, is_stepped, picture_of }
+import ./jump as jumps { Jump }
+import ./ledger { Ledger, steps_between }
+import ./physics { Check, Scene, State }
+import ./units { Time, second }
+
+pub data LongFrame { frame: Int, length: Time } where length > 0
+
+// A steady rate's frames, without end. A long frame takes the place of one of them.
+pub data Pacing { rate: Rate, long: LongFrame? = none }
+
+pub fn Pacing.length(self, frame: Int) -> Time {
+  require frame >= 0
+  claim result > 0
+
+  if @long is some(long) and long.frame == frame { return long.length }
+  (frame + 1) * second / @rate - frame * second / @rate
+}
+
+// With fixed steps there are books too, as they stood after the last frame.
+pub data Flight { run: Run, books: Ledger? = none }
+
+pub fn Flight.frame_count(self) -> Int { @run.pictures.size - 1 }
+
+// Whether the update left her standing, or took her through the floor.
+fn is_down(jump: Jump, scene: Scene, state: State) -> Bool {
+  state.time > 0
+    and (scene.is_standing(state.at) or state.skips.any(skip => skip.solid == jump.floor))
+}
+
+// The last update leaves her down, and no earlier one does.
+pub spec fn ends_when_down(states: [State], jump: Jump) -> Bool {
+  states.size >= 2 and every n in 0..states.size {
+    is_down(jump, jump.scene(), states[n]) == (n == states.size - 1)
+  }
+}
+
+// There's a picture at each of the pacing's boundaries, and the last has her where she came down.
+spec fn is_paced_by(run: Run, pacing: Pacing) -> Bool {
+  last = run.pictures[run.pictures.size - 1]
+  run.pictures.size >= 2
+    and last.updates == run.states.size - 1
+    and last.at == run.states[run.states.size - 1].at
+    and every frame in 0..run.pictures.size - 1 {
+      run.pictures[frame + 1].time == run.pictures[frame].time + pacing.length(frame)
+    }
+}
+
+// Each frame has one update, as long as that frame is, and a picture of it.
+spec fn follows_pacing(run: Run, scene: Scene, pacing: Pacing, check: Check) -> Bool {
+  run.states.size == run.pictures.size
+    and run.states[0] == scene.first_state()
+    and every frame in 0..run.states.size - 1 {
+      run.states[frame + 1] == scene.update(run.states[frame], pacing.length(frame), check)
+    }
+    and every i, picture in run.pictures { picture.updates == i and picture.at == run.states[i].at }
+}
+
+// Each frame runs the steps that are due, but the last stops at the one that leaves her down. The
+// books still have the whole of that frame.
+spec fn follows_books(run: Run, books: Ledger, is_blended: Bool) -> Bool {
+  count = run.pictures.size - 1
+  (before, last) = (run.pictures[count - 1], run.pictures[count])
+  books.stepping == stepping
+    and books.elapsed == last.time
+    and books.steps == before.updates + steps_between(stepping, before.time, last.time)
+    and before.updates < last.updates <= books.steps
+    and run.pictures[0].updates == 0
+    and every i in 1..count {
+      run.pictures[i].updates - run.pictures[i - 1].updates
+        == steps_between(stepping, run.pictures[i - 1].time, run.pictures[i].time)
+    }
+    and every i in 0..count {
+      is_placed(run.pictures[i], run.states, stepping.step, is_blended)
+    }
+}
+
+pub fn fly(jump: Jump, cures: [Cure], pacing: Pacing) -> Flight {
+  spec check = check_under(cures)
+  claim ends_when_down(result.run.states, jump) and is_paced_by(result.run, pacing)
+  claim is_flagged_truly(result.run.states, jump.scene(), check)
+
+  // Each cure is in force if it was chosen, and not otherwise.
+  claim (result.books is not none) == cures.has(:fixed_steps)
+  claim if result.books is some(books) {
+    is_stepped(result.run.states, jump.scene(), stepping.step, check)
+      and follows_books(result.run, books, cures.has(:blending))
+  } else {
+    follows_pacing(result.run, jump.scene(), pacing, check)
+  }
+
+  chosen: Check = if cures.has(:sweeping) { :swept } else { :end_point }
+  if cures.has(:fixed_steps) { return fly_fixed(jump, pacing, chosen, cures.has(:blending)) }
+  Flight { run: fly_per_frame(jump, pacing, chosen) }
+}
+
+fn fly_per_frame(jump: Jump, pacing: Pacing, check: Check) -> Run {
+  claim ends_when_down(result.states, jump) and is_paced_by(result, pacing)
+  claim is_flagged_truly(result.states, jump.scene(), check)
+  claim follows_pacing(result, jump.scene(), pacing, check)
+
+  scene = jump.scene()
+  var states: List<State> = [scene.first_state()]
+  while not is_down(jump, scene, states[states.size - 1]) {
+    frame = states.size - 1
+    states.push(scene.update(states[frame], pacing.length(frame), check))
+  }
+
+  pictures = List.filled_by(states.size, i => {
+    Picture { time: states[i].time, at: states[i].at, updates: i }
+  })
+
+  Run(states, pictures)
+}
+
+fn fly_fixed(jump: Jump, pacing: Pacing, check: Check, is_blended: Bool) -> Flight {
+  claim ends_when_down(result.run.states, jump) and is_paced_by(result.run, pacing)
+  claim is_flagged_truly(result.run.states, jump.scene(), check)
+  claim is_stepped(result.run.states, jump.scene(), stepping.step, check)
+  claim result.books is some(books) and follows_books(result.run, books, is_blended)
+
+  scene = jump.scene()
+  var ledger = Ledger(stepping)
+  var states: List<State> = [scene.first_state()]
+  var pictures = List<Picture>()
+  while not is_down(jump, scene, states[states.size - 1]) {
+    frame = pictures.size
+    pictures.push(picture_of(states, ledger, is_blended))
+    _ = ledger.enter(pacing.length(frame))
+    while states.size <= ledger.steps and not is_down(jump, scene, states[states.size - 1]) {
+      states.push(scene.update(states[states.size - 1], stepping.step, check))
+    }
+  }
+
+  // This one isn't blended, or it would leave her in the air for good.
+  last = states.size - 1
+  pictures.push(Picture { time: ledger.elapsed, at: states[last].at, updates: last })
+  Flight { run: Run(states, pictures), books: ledger }
+}
+
+// A flight always comes to a verdict.
+pub proof fn never_still_in_the_air(jump: Jump, cures: [Cure], pacing: Pacing) {
+  claim if fly(jump, cures, pacing) returns flight {
+    if jump.outcome(flight.run) returns said { said != :unfinished }
+  }
+}
+
+// With fixed steps, every try at every rate has the same states from first to last, however much
+// time is dropped, and with blending or without.
+pub proof fn same_states_in_every_try(
+  jump: Jump,
+  cures: (List<Cure>, List<Cure>),
+  pacings: (Pacing, Pacing),
+) {
+  require cures.0.has(:fixed_steps) and cures.1.has(:fixed_steps)
+  require cures.0.has(:sweeping) == cures.1.has(:sweeping)
+
+  claim if fly(jump, cures.0, pacings.0) returns one {
+    if fly(jump, cures.1, pacings.1) returns other { one.run.states == other.run.states }
+  }
+}

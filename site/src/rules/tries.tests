@@ -1,0 +1,133 @@
+import ./frames { Frames }
+import ./numbers { Field, Number }
+import ./units { Time, millisecond, second }
+
+// The numbers are in the fields' order.
+fn case(line: Str) -> Numbers {
+  Numbers.read(line.words().list().map(word => Text(word))) else panic("{line} doesn't read")
+}
+
+fn times(how_many: Int, outcome: Outcome) -> List<Outcome> { List.filled(how_many, outcome) }
+
+test "a frame of 80 ms breaks figure 1's jump in one place, and one of 70 ms in none" {
+  first = case("6 8.8 20 355 155 30 60 80")
+  expect outcomes(first, []) == times(36, :landed) + [:through_ledge]
+  expect first_to_show(outcomes(first, [])) == 36 and lowest_sure_rate(first, []) == 39
+  expect advise(first) == :either
+
+  milder = case("6 8.8 20 355 155 30 60 70")
+  expect outcomes(milder, []) == times(37, :landed) and first_to_show(outcomes(milder, [])) == 0
+  expect advise(milder) == :no_cure
+}
+
+test "a frame of 250 ms needs fixed steps" {
+  numbers = case("6 8.8 20 355 155 30 60 250")
+  expect outcomes(numbers, [])
+    == times(31, :missed) + times(4, :through_ledge) + times(2, :through_floor)
+  expect outcomes(numbers, [:sweeping]) == times(35, :missed) + times(2, :landed)
+  expect outcomes(numbers, [:fixed_steps]) == times(38, :landed)
+  expect outcomes(numbers, Cure.all) == times(38, :landed)
+  expect lowest_sure_rate(numbers, [:fixed_steps]) == 10 and advise(numbers) == :fixed_steps
+}
+
+test "a frame of 500 ms takes the whole jump, or else puts her through the floor" {
+  numbers = case("6 8.8 20 355 155 30 60 500")
+  expect outcomes(numbers, []) == [Outcome.grounded] + times(36, :through_floor)
+  expect outcomes(numbers, [:fixed_steps]) == times(38, :landed)
+}
+
+test "a thin ledge needs both cures" {
+  numbers = case("6 8.8 20 355 155 5 60 100")
+  expect steady_outcome(numbers, [], 60) == :landed and lowest_sure_rate(numbers, []) == 65
+  expect outcomes(numbers, []) == times(37, :through_floor)
+  expect outcomes(numbers, [:fixed_steps]) == times(52, :through_ledge)
+  expect lowest_sure_rate(numbers, [:fixed_steps]) is none
+  expect outcomes(numbers, [:fixed_steps, :sweeping]) == times(38, :landed)
+  expect advise(numbers) == :both
+}
+
+test "a high ledge has no cure, and a low thin one needs swept checks" {
+  high = case("6 8.8 20 355 160 30 60 80")
+  expect steady_outcome(high, [], 60) == :landed
+  expect outcomes(high, []).size == 36 and not outcomes(high, []).has(:landed)
+  expect steady_outcome(high, [:fixed_steps], 60) == :missed and advise(high) == :retune
+
+  low = case("6 8.8 20 355 100 10 60 100")
+  tried = outcomes(low, [])
+  expect tried.size == 44 and tried.count(outcome => outcome == :landed) == 38
+  expect first_to_show(tried) == 38 and tried[38] == :through_floor and advise(low) == :sweeping
+}
+
+test "a jump under real gravity, and one that takes 486 frames" {
+  real = case("5 6.3 9.8 450 150 20 30 120")
+  expect outcomes(real, []) == times(26, :landed) + times(2, :through_ledge)
+  expect lowest_sure_rate(real, []) == 23 and outcomes(real, [:sweeping]) == times(28, :landed)
+  expect outcomes(case("8 15 8 2000 500 10 144 500"), [:sweeping]) == times(486, :landed)
+}
+
+// Each place is how far along its field's range a number is, in hundredths.
+fn case_at(places: [Int]) -> Numbers {
+  var entries = entered.first_entries()
+  for field in Field.all {
+    least = field.least_among(entries).units
+    step = if field.has_tenths { 1 } else { 10 }
+    units = least + (field.most.units - least) * places[Int(field)] / 100 / step * step
+    entries[Int(field)] = entered.shown(Number.units(units))
+  }
+
+  Numbers.read(entries) else panic("the numbers are in range")
+}
+
+const cure_sets: List<List<Cure>> = [[], [:sweeping], [:fixed_steps], Cure.all]
+
+test "at every corner of the ranges, she comes down well short of the floor's far end" {
+  for corner in 0..256 {
+    numbers = case_at(List.filled_by(8, bit => 100 * ((corner >> bit) & 1)))
+    for chosen in cure_sets {
+      last = count(numbers, chosen) - 1
+      for frame in [0, last / 2, last] {
+        expect fly_try(numbers, chosen, frame).run.last_state().at.x < entered.far_end * 2 / 3
+        expect try_outcome(numbers, chosen, frame) != :unfinished
+      }
+
+      expect numbers.jump().true_curve().size >= 2
+    }
+  }
+}
+
+type Place = Int where 0 <= it <= 100
+
+test "any try is what the essay's own loops make of its frames, until she's down" (
+  places: [Place; 8],
+  when: Place,
+) {
+  numbers = case_at(places.map(place => Int(place)))
+  (scene, floor) = (numbers.jump().scene(), numbers.jump().floor)
+  for chosen in cure_sets {
+    frame = (count(numbers, chosen) - 1) * when / 100
+    var lengths = Frames.steady(numbers.rate(), 5 * second).lengths()
+    lengths[frame] = numbers.long_frame()
+    whole = cures.run_with(chosen, scene, frames_of(lengths))
+    down = whole.states[1..].find_where(state => {
+      scene.is_standing(state.at) or state.at.y <= floor.bottom
+    }) else panic("she comes down within five seconds")
+
+    flown = fly_try(numbers, chosen, frame)
+    frames_before = whole.pictures.count(picture => picture.updates <= down)
+    expect flown.run.states == whole.states[..down + 2]
+    expect flown.frame_count() == frames_before and frame < frames_before
+    expect flown.run.pictures[..frames_before] == whole.pictures[..frames_before]
+  }
+}
+
+// A drag from just after the last boundary adds another, and swallows any that were in between.
+fn frames_of(lengths: [Time]) -> Frames {
+  duration = lengths.sum() + 10 * millisecond
+  var made = Frames.steady(1, duration), time = 0
+  for length in lengths {
+    made = made.dragged(time + 1, time + length)
+    time += length
+  }
+
+  made
+}

@@ -1,6 +1,7 @@
 // The essay, from top to bottom.
 import ./figures/books { Books }
 import ./figures/friction { Sliding }
+import ./figures/own_jump { OwnJump }
 import ./figures/playground { Playground }
 import ./figures/rates { Rates }
 import ./figures/same_state { SameState }
@@ -38,6 +39,8 @@ view Page() {
     <ending.YourTurn/>
     <Playground/>
     <FieldGuide/>
+    <ending.YourOwnJump/>
+    <OwnJump/>
     <ending.Colophon/>
   </main>
 }

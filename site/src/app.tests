@@ -4,9 +4,10 @@ import ./rules/cures { Cure }
 
 with test_tabs
 
-test "the figures are numbered in order, and the field guide comes last" {
+test "the figures are numbered in order, and the last comes after the field guide" {
   tab = open_still()
-  expect tab.texts(css("figcaption .number")) == ["1", "2", "3", "4", "5", "6", "7", "8"]
+  expect tab.texts(css("figcaption .number")) == ["1", "2", "3", "4", "5", "6", "7", "8", "9"]
+  expect tab.bounding_box(css(".guide")).y < tab.bounding_box(css("#own")).y
   expect tab.texts(css(".guide tbody td:nth-child(3)"))[..4]
     == ["Fixed steps", "Fixed steps", "Swept checks", "Blending"]
 }

@@ -15,7 +15,7 @@ pub table Field | label: Str | unit: Str | has_tenths: Bool | least: Number | mo
   distance  | "Distance to the ledge"        | "cm"   | false | 50 | 3000 | 355
   height    | "Height of its top"            | "cm"   | false | 10 | 1000 | 155
   thickness | "Thickness of ledge and floor" | "cm"   | false | 1  | 100  | 30
-  rate      | "Player’s frame rate"          | "fps"  | false | 10 | 144  | 60
+  rate      | "Player's frame rate"          | "fps"  | false | 10 | 144  | 60
   longest   | "Longest frame"                | "ms"   | false | 6  | 500  | 80
 }
 

@@ -44,10 +44,19 @@ pub view YourTurn() {
   </section>
 }
 
+pub view YourOwnJump() {
+  <section class="prose">
+    <h2>"Now try your own jump"</h2>
+    <p>
+      "Type in a jump from your game, and the two numbers that the player gave you. Nobody knows when their long frame came, so the figure tries it in the place of each frame in turn. Then it tells you what to ask the engine team for."
+    </p>
+  </section>
+}
+
 pub view Colophon() {
   <footer class="prose colophon">
     <p>
-      "No path in these figures is drawn by hand. Each figure runs the same small engine, in whole numbers, on pretend machines whose frames have nothing to do with your own screen’s. Gravity is 20 m/s², since real gravity feels floaty. A real engine has floating point to worry about too, if its runs must match across different processors."
+      "No path in these figures is drawn by hand. Each figure runs the same small engine, in whole numbers, on pretend machines whose frames have nothing to do with your own screen’s. Unless you type in another, gravity is 20 m/s², since real gravity feels floaty. A real engine has floating point to worry about too, if its runs must match across different processors."
     </p>
   </footer>
 }

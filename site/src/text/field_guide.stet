@@ -1,4 +1,4 @@
-// The essay's last word, which goes from a bug report to its cure.
+// The essay's last table, which goes from a bug report to its cure.
 import fields
 import extra/data_table
 

@@ -1,0 +1,44 @@
+.bench { display: grid; grid-template-columns: 20rem minmax(0, 1fr); border-top: 1px solid var(--raised) }
+.case { border-right: 1px solid var(--raised) }
+.case :global(.switches) { border-top: 1px solid var(--raised); row-gap: 0.7rem }
+
+.findings :global(.readouts) { grid-template-columns: 1fr 1fr 1.2fr; border-top: 1px solid var(--raised) }
+.findings :global(dd) { font-size: 1rem; line-height: 1.35 }
+
+.conclusion {
+  display: flex;
+  flex-wrap: wrap;
+  grid-column: 1 / -1;
+  align-items: center;
+  gap: 0.6rem 1.25rem;
+  padding: 0.9rem 1.25rem;
+  border-top: 1px solid var(--raised);
+  background: var(--sky);
+}
+
+.advice { flex: 1 1 18rem }
+.advice p { margin: 0; font: 700 1.45rem/1.3 var(--font-serif) }
+small { color: var(--dim); font-size: 0.8rem }
+
+/* This holds the results' room. A page that shrank would scroll the field that's being typed in. */
+.blank {
+  min-height: 44rem;
+  margin: 0;
+  padding: 3rem 1.25rem;
+  background: var(--sky);
+  color: var(--dim);
+  text-align: center;
+}
+
+@media (max-width: 900px) {
+  .bench { grid-template-columns: 100% }
+  .case { border: 0 }
+}
+
+@media (max-width: 700px) {
+  .findings :global(.readouts) { grid-template-columns: 1fr 1fr }
+  .findings :global(.readouts > :last-child) { grid-column: 1 / -1 }
+  .findings :global(dd) { font-size: 0.92rem }
+  .conclusion { padding-inline: 1rem }
+  .advice p { font-size: 1.25rem }
+}

@@ -1,0 +1,81 @@
+// Figure 9 checks a designer's own jump on a player's machine, and says which cures to ask for.
+import ../parts/cure_switches { CureSwitches }
+import ../parts/figure { Figure }
+import ../parts/number_fields { NumberFields }
+import ../parts/readout { Readout, Readouts }
+import ../parts/words { Tone }
+import ../rules/cures { Cure }
+import ../rules/jump { Outcome }
+import ../rules/machines { fastest_rate }
+import ../rules/numbers as entered { Entries, Numbers }
+import ../rules/tries { Advice }
+import ./jump_scene { tone_of }
+
+pub view OwnJump() {
+  var entries: Entries = entered.first_entries()
+  var chosen: List<Cure> = []
+
+  live numbers = Numbers.read(@entries)
+
+  <Figure
+    id="own"
+    number={9}
+    title="Check your own jump"
+    hint="Type your numbers, and the player’s."
+  >
+    <div class="bench">
+      <div class="case">
+        <NumberFields entries={edit @entries}/>
+        <CureSwitches chosen={edit @chosen}/>
+      </div>
+      if @numbers is some(numbers) {
+        <div class="findings">
+          <Totals numbers={numbers} chosen={@chosen} tried={tries.outcomes(numbers, @chosen)}/>
+        </div>
+        <div class="conclusion"><Recommendation numbers={numbers}/></div>
+      } else {
+        <p class="blank">"The results will be back when every number is in its range."</p>
+      }
+    </div>
+  </Figure>
+}
+
+view Totals(numbers: Numbers, chosen: [Cure], tried: [Outcome]) {
+  live steady = tries.steady_outcome(numbers, chosen, numbers.rate())
+  live landings = tried.count(outcome => outcome == :landed)
+  live lowest = tries.lowest_sure_rate(numbers, chosen)
+
+  <Readouts>
+    <Readout label="At a steady {numbers.rate()} fps" text={@steady.label} tone={tone_of(@steady)}/>
+    <Readout
+      label="With the long frame"
+      text="Lands in {@landings} of {tried.size.with_noun("try", "tries")}"
+      tone={if @landings == tried.size { :good } else if @landings > 0 { :warn } else { :bad }}
+    />
+    if @lowest is some(rate) {
+      <Readout
+        label="On other machines"
+        text="Lands at every steady rate from {rate} to {fastest_rate} fps"
+      />
+    } else {
+      <Readout label="On other machines" text="Doesn't land at a steady {fastest_rate} fps"/>
+    }
+  </Readouts>
+}
+
+view Recommendation(numbers: Numbers) {
+  live advice = tries.advise(numbers)
+
+  <div class="advice">
+    <p class="verdict tone-{tone_of_advice(@advice).name}" role="status">{@advice.label}</p>
+    <small>
+      "The advice ignores the switches. Only this one long frame is tried, once in each jump."
+    </small>
+  </div>
+}
+
+table tone_of_advice(advice: Advice) -> Tone {
+  :no_cure => :good
+  :retune  => :bad
+  _        => :warn
+}

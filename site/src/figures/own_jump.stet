@@ -3,6 +3,7 @@ import ../parts/cure_switches { CureSwitches }
 import ../parts/figure { Figure }
 import ../parts/number_fields { NumberFields }
 import ../parts/readout { Readout, Readouts }
+import ../parts/try_row { TryRow }
 import ../parts/words { Tone }
 import ../rules/cures { Cure }
 import ../rules/jump { Outcome }
@@ -15,7 +16,12 @@ pub view OwnJump() {
   var entries: Entries = entered.first_entries()
   var chosen: List<Cure> = []
 
+  // This is none until the reader chooses a try, and again after any change to the case.
+  var picked: Int? = none
+
   live numbers = Numbers.read(@entries)
+  live tried = @numbers.map(numbers => tries.outcomes(numbers, @chosen)) else []
+  live shown = @picked else tries.first_to_show(@tried)
 
   <Figure
     id="own"
@@ -24,13 +30,16 @@ pub view OwnJump() {
     hint="Type your numbers, and the player’s."
   >
     <div class="bench">
-      <div class="case">
+      <div class="case" on.input={@picked = none}>
         <NumberFields entries={edit @entries}/>
         <CureSwitches chosen={edit @chosen}/>
       </div>
       if @numbers is some(numbers) {
         <div class="findings">
-          <Totals numbers={numbers} chosen={@chosen} tried={tries.outcomes(numbers, @chosen)}/>
+          <TryRow tried={@tried} shown={@shown} on.choose={@picked = value}>
+            <span class="verdict tone-{tone_of(@tried[@shown]).name}">{@tried[@shown].label}</span>
+          </TryRow>
+          <Totals numbers={numbers} chosen={@chosen} tried={@tried}/>
         </div>
         <div class="conclusion"><Recommendation numbers={numbers}/></div>
       } else {

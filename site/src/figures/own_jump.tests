@@ -1,5 +1,5 @@
 import test_tabs { BrowserTab, css }
-import ../helpers { open_still }
+import ../helpers { attribute_of, number_of, open_still }
 import ../rules/numbers { Field }
 
 with test_tabs
@@ -13,6 +13,18 @@ fn flip(tab: BrowserTab, cure: Cure) { tab.click(css("#own [name={cure.name}]"))
 fn totals(tab: BrowserTab) -> List<Text> { tab.texts(css("#own .readouts dd")) }
 fn advice(tab: BrowserTab) -> Text { tab.texts(css("#own .advice p")).join("") }
 fn messages(tab: BrowserTab) -> List<Text> { tab.texts(css("#own [role=alert]")) }
+
+fn choice(tab: BrowserTab) -> Text {
+  tab.texts(css("#own :is(.which, .choice .verdict)")).join(": ")
+}
+
+const row = css("#own .cells")
+
+// Tries are numbered from 1.
+fn point_at_try(tab: BrowserTab, number: Int) {
+  share = (F64(number) - 0.5) / number_of(tab, "#own .cells", "aria-valuemax")
+  tab.point_at(row, tab.bounding_box(row).width * share, 15.0)
+}
 
 fn sure_from(rate: Int) -> Text { "Lands at every steady rate from {rate} to 144 fps" }
 
@@ -97,4 +109,77 @@ test "the longest frame's range follows the rate, and each bad entry has its own
     "Run speed must be from 1 to 15 m/s, in tenths.",
     "Distance to the ledge must be from 50 to 3000 cm, in whole numbers.",
   ]
+}
+
+test "the row has each try's verdict, and the first that doesn't land is chosen" {
+  tab = open_still()
+  expect choice(tab) == "Try 37 of 37: Goes through the ledge"
+  expect tab.bounding_box(css("#own .marker"))
+    .overlaps(tab.bounding_box(css("#own .cells .through_ledge")))
+  tab.type("Longest frame", "70")
+  expect choice(tab) == "Try 1 of 37: Lands on the ledge"
+  tab.type("Longest frame", "500")
+  expect choice(tab) == "Try 1 of 37: Never leaves the floor"
+  expect tab.count(css("#own .cells .through_floor")) == 36
+
+  tab.type("Longest frame", "250")
+  verdicts =
+    [1, 31, 32, 35, 36, 37].map(n => attribute_of(tab, "#own .cells i:nth-child({n})", "class"))
+  expect verdicts
+    == ["missed", "missed", "through_ledge", "through_ledge", "through_floor", "through_floor"]
+  expect tab.texts(css("#own .legend li"))
+    == ["Misses the ledge", "Goes through the ledge", "Falls through the floor"]
+
+  type_all(tab, "6 8.8 20 355 100 10 60 100")
+  expect choice(tab) == "Try 39 of 44: Falls through the floor"
+}
+
+test "a try is chosen by a press, a drag, the keys or the buttons, and never past an end" {
+  tab = open_still()
+  point_at_try(tab, 5)
+  tab.pointer_down()
+  expect choice(tab) == "Try 5 of 37: Lands on the ledge"
+  point_at_try(tab, 0)
+  expect choice(tab).starts_with("Try 1 of")
+  point_at_try(tab, 20)
+  tab.pointer_up()
+  point_at_try(tab, 30)
+  for (key, number) in [
+    ("right", 21), ("pageup", 31), ("pageup", 37), ("right", 37), ("left", 36), ("home", 1),
+    ("left", 1), ("end", 37), ("pagedown", 27),
+  ] {
+    tab.press(key)
+    expect choice(tab).starts_with("Try {number} of")
+  }
+
+  tab.click("Next try")
+  tab.click("Next try")
+  tab.click("Previous try")
+  expect tab.attribute(row, "aria-valuetext") == "Try 28 of 37: Lands on the ledge"
+}
+
+test "a finger that's interrupted leaves the choice as it was" {
+  tab = open_still()
+  tab.finger_down(row, 5.0, 15.0)
+  expect choice(tab).starts_with("Try 1 of")
+  tab.cancel_touch()
+  expect choice(tab).starts_with("Try 37 of")
+}
+
+test "any change to the case chooses afresh, even one that's then undone" {
+  tab = open_still()
+  tab.press_in(row, "left")
+  tab.type("Longest frame", "81")
+  tab.type("Longest frame", "80")
+  expect choice(tab).starts_with("Try 37 of")
+  for cure in [Cure.sweeping, :fixed_steps, :blending] {
+    tab.press_in(row, "end")
+    flip(tab, cure)
+    expect choice(tab).starts_with("Try 1 of")
+  }
+
+  // The try that was chosen no longer exists here.
+  tab.press_in(row, "end")
+  tab.type("Jump speed", "2")
+  expect choice(tab) == "Try 1 of 11: Misses the ledge"
 }

@@ -1,0 +1,89 @@
+// A row of tries, colored by verdict, from which the reader chooses with a pointer or the keys.
+import icons { Icon }
+import ../rules/jump { Outcome }
+
+// `before` is the choice to go back to if a finger turns out to be scrolling the page.
+data Grab { pointer: Int, before: Int }
+
+// `shown` is a position in `tried`. `children` go beside its number.
+pub view TryRow(tried: [Outcome], shown: Int, on.choose: Int, children: view()) {
+  var grab: Grab? = none
+
+  live last = tried.size - 1
+  live title = "Try {shown + 1} of {tried.size}"
+
+  fn choose(position: Int) { on.choose(position.clamp(0, @last)) }
+
+  fn follow(event: PointerEvent) {
+    if @grab?.pointer != event.id { return }
+    choose((event.x / event.width * F64(tried.size)).floor().to_int_clamped(0, @last))
+  }
+
+  fn start(event: PointerEvent) {
+    if event.button != 0 or @grab is not none { return }
+    @grab = Grab { pointer: event.id, before: shown }
+    follow(event)
+  }
+
+  fn finish(event: PointerEvent, is_canceled: Bool) {
+    if @grab is some(grab) and grab.pointer == event.id {
+      if is_canceled { choose(grab.before) }
+      @grab = none
+    }
+  }
+
+  fn press(event: KeyEvent) {
+    match event.key {
+      "ArrowLeft" | "ArrowDown" => choose(shown - 1)
+      "ArrowRight" | "ArrowUp" => choose(shown + 1)
+      "PageDown" => choose(shown - 10)
+      "PageUp" => choose(shown + 10)
+      "Home" => choose(0)
+      "End" => choose(@last)
+      else => return
+    }
+
+    event.prevent_default()
+  }
+
+  <div class="tries">
+    <div class="choice">
+      <p><b class="which">{@title}</b> children()</p>
+      // A try may be narrower than a pixel, so a pointer needs these to reach every one.
+      <button class="icon" aria-label="Previous try" aria-disabled={shown == 0} on.click={choose(shown - 1)}>
+        <Icon name={icons.chevron_left}/>
+      </button>
+      <button class="icon" aria-label="Next try" aria-disabled={shown == @last} on.click={choose(shown + 1)}>
+        <Icon name={icons.chevron_right}/>
+      </button>
+    </div>
+    <div
+      class="cells"
+      class.crowded={tried.size > 80}
+      role="slider"
+      tabindex="0"
+      aria-label="Try"
+      aria-valuemin="1"
+      aria-valuemax={tried.size}
+      aria-valuenow={shown + 1}
+      aria-valuetext="{@title}: {tried[shown].label}"
+      on.pointerdown={start(event)}
+      on.pointermove={follow(event)}
+      on.pointerup={finish(event, false)}
+      on.pointercancel={finish(event, true)}
+      on.keydown={press(event)}
+    >
+      for i, outcome in tried key i { <i class={outcome.name}></i> }
+      <span
+        class="marker"
+        style.left="{100.0 * (F64(shown) + 0.5) / F64(tried.size)}%"
+        style.width="{100.0 / F64(tried.size)}%"
+      ></span>
+    </div>
+    <ul class="legend">
+      for outcome in Outcome.all if tried.has(outcome) {
+        <li><i class={outcome.name}></i>{outcome.label}</li>
+      }
+    </ul>
+  </div>
+}

@@ -1,9 +1,11 @@
-.bench { display: grid; grid-template-columns: 20rem minmax(0, 1fr); border-top: 1px solid var(--raised) }
+.bench { display: grid; grid-template-columns: 21rem minmax(0, 1fr); border-top: 1px solid var(--raised) }
 .case { border-right: 1px solid var(--raised) }
-.case :global(.switches) { border-top: 1px solid var(--raised); row-gap: 0.7rem }
+.case :global(.switches) { border-top: 1px solid var(--raised) }
 
 .findings :global(.readouts) { grid-template-columns: 1fr 1fr 1.2fr; border-top: 1px solid var(--raised) }
 .findings :global(dd) { font-size: 1rem; line-height: 1.35 }
+
+.dropped { color: var(--dim); font-size: 0.9em }
 
 .conclusion {
   display: flex;
@@ -28,6 +30,10 @@ small { color: var(--dim); font-size: 0.8rem }
   background: var(--sky);
   color: var(--dim);
   text-align: center;
+}
+
+@media (min-width: 901px) {
+  .case :global(.switches) { flex-direction: column; gap: 0.7rem; padding-block: 1rem }
 }
 
 @media (max-width: 900px) {

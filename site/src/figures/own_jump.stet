@@ -2,6 +2,7 @@
 import ../parts/cure_switches { CureSwitches }
 import ../parts/figure { Figure }
 import ../parts/number_fields { NumberFields }
+import ../parts/playback { Transport, playback }
 import ../parts/readout { Readout, Readouts }
 import ../parts/try_row { TryRow }
 import ../parts/words { Tone }
@@ -11,6 +12,7 @@ import ../rules/machines { fastest_rate }
 import ../rules/numbers as entered { Entries, Numbers }
 import ../rules/tries { Advice }
 import ./jump_scene { tone_of }
+import ./try_picture { TryPicture }
 
 pub view OwnJump() {
   var entries: Entries = entered.first_entries()
@@ -22,22 +24,40 @@ pub view OwnJump() {
   live numbers = Numbers.read(@entries)
   live tried = @numbers.map(numbers => tries.outcomes(numbers, @chosen)) else []
   live shown = @picked else tries.first_to_show(@tried)
+  live flight = @numbers.map(numbers => tries.fly_try(numbers, @chosen, @shown))
+  live end = @flight.map(flight => flight.duration()) else 0
+  live clock = playback(@end, 3)
+
+  // Tries differ in length. A playback that's paused at the end of one shows the end of the next.
+  var previous_end = 0
+  task keep_at_end {
+    restart on @end
+
+    if not @clock.is_playing and @clock.now >= @previous_end { @clock.seek(@end) }
+    @previous_end = @end
+  }
 
   <Figure
     id="own"
     number={9}
     title="Check your own jump"
     hint="Type your numbers, and the player’s."
+    clock={@clock}
   >
     <div class="bench">
       <div class="case" on.input={@picked = none}>
         <NumberFields entries={edit @entries}/>
         <CureSwitches chosen={edit @chosen}/>
       </div>
-      if @numbers is some(numbers) {
+      if @numbers is some(numbers) and @flight is some(flight) {
         <div class="findings">
+          <TryPicture jump={numbers.jump()} run={flight.run} long_frame={@shown} time={@clock.now}/>
+          <Transport clock={@clock}/>
           <TryRow tried={@tried} shown={@shown} on.choose={@picked = value}>
             <span class="verdict tone-{tone_of(@tried[@shown]).name}">{@tried[@shown].label}</span>
+            if flight.books is some(books) {
+              <span class="dropped">"Drops {words.milliseconds(books.dropped)}"</span>
+            }
           </TryRow>
           <Totals numbers={numbers} chosen={@chosen} tried={@tried}/>
         </div>

@@ -1,5 +1,5 @@
-import test_tabs { BrowserTab, css }
-import ../helpers { attribute_of, number_of, open_still }
+import test_tabs { BrowserTab, css, wait }
+import ../helpers { attribute_of, is_inside, number_of, open_still, pip_in, points_of }
 import ../rules/numbers { Field }
 
 with test_tabs
@@ -182,4 +182,121 @@ test "any change to the case chooses afresh, even one that's then undone" {
   tab.press_in(row, "end")
   tab.type("Jump speed", "2")
   expect choice(tab) == "Try 1 of 11: Misses the ledge"
+}
+
+// Try 37's long frame starts at 0.6 s, and takes her 48 cm on and 38.4 cm down.
+test "the picture has the chosen try beside the true curve, with its ring and its long frame" {
+  tab = open_still()
+  expect points_of(tab, "#own .curve")[100] == (120, 136)
+  expect points_of(tab, "#own polyline.long") == [(360, 158), (360, 158), (408, 120)]
+  expect tab.count(css("#own .skip")) == 1 and -155.0 < number_of(tab, "#own .skip", "cy") < -125.0
+  expect pip_in(tab, "#own").1 == 0
+
+  tab.press_in(row, "home")
+  expect points_of(tab, "#own polyline.long") == [(0, 0), (0, 0), (48, 58)]
+  expect tab.count(css("#own .skip")) == 0 and pip_in(tab, "#own").1 == 155
+  tab.type(css("#own [aria-label=Time]"), "750")
+  expect pip_in(tab, "#own") == (0, 0)
+  tab.click(css("#own [aria-label=Play]"))
+  wait(60ms)
+  expect pip_in(tab, "#own") == (48, 58)
+}
+
+test "a paused picture that's at its end stays there, however long the next try is" {
+  tab = open_still()
+  tab.press_in(row, "home")
+  type_all(tab, "5 6.3 9.8 450 150 20 30 120")
+  expect pip_in(tab, "#own") == points_of(tab, "#own .trail").last()
+  tab.type(css("#own [aria-label=Time]"), "1000")
+  tab.press_in(row, "home")
+  expect tab.texts(css("#own .time")) == ["0.10 s"]
+}
+
+test "with fixed steps, a try says how much time it drops" {
+  tab = open_still()
+  dropped = css("#own .dropped")
+  tab.type("Longest frame", "250")
+  expect tab.texts(dropped) == []
+  for cure in [Cure.fixed_steps, :blending] {
+    flip(tab, cure)
+    expect tab.texts(dropped) == ["Drops 140.0 ms"]
+    tab.click("Next try")
+    expect tab.texts(dropped) == ["Drops 160.0 ms"]
+    expect pip_in(tab, "#own").1 == 155
+  }
+
+  tab.type("Longest frame", "500")
+  expect totals(tab)[1] == "Lands in 38 of 38 tries" and tab.texts(dropped) == ["Drops 400.0 ms"]
+}
+
+// Pip is looked at where she starts and where she ends.
+fn expect_whole_jump(tab: BrowserTab) {
+  picture = tab.bounding_box(css("#own svg.drawing"))
+  expect tab.bounding_boxes(css("#own :is(.trail, .curve, .skip)"))
+    .all(box => is_inside(box, picture))
+  time = css("#own [aria-label=Time]")
+  for key in ["home", "end"] {
+    tab.press_in(time, key)
+    pip = tab.bounding_box(css("#own .pip"))
+    expect is_inside(pip, picture) and 24.0 <= pip.height <= 60.0
+  }
+
+  expect not tab.overflows_horizontally(css("html, #own"))
+}
+
+test "a jump of 486 tries fits a desktop and a phone, and any of its tries can be chosen" {
+  set_time_limit(120s)
+  tab = open_still()
+  type_all(tab, "8 15 8 2000 500 10 144 500")
+  for (width, height) in [(1280, 860), (390, 800)] {
+    tab.resize(width, height)
+    tab.press_in(row, "end")
+    expect choice(tab) == "Try 486 of 486: Falls through the floor"
+    expect_whole_jump(tab)
+
+    // A pointer gets within a pixel, and the buttons do the rest.
+    point_at_try(tab, 270)
+    tab.pointer_down()
+    tab.pointer_up()
+    near = number_of(tab, "#own .cells", "aria-valuenow")
+    tab.click("Next try")
+    expect (near - 270.0).abs() <= 2.0
+      and number_of(tab, "#own .cells", "aria-valuenow") == near + 1.0
+
+    // She's at the top of the jump here.
+    tab.type(css("#own [aria-label=Time]"), "18700")
+    expect is_inside(tab.bounding_box(css("#own .pip")), tab.bounding_box(css("#own svg.drawing")))
+  }
+
+  flip(tab, :sweeping)
+  expect totals(tab)[1] == "Lands in 486 of 486 tries"
+}
+
+test "the smallest, the steepest and the flattest jumps fit too" {
+  set_time_limit(120s)
+  tab = open_still()
+  tab.resize(390, 800)
+  for line in [
+    "1 2 60 50 10 100 10 100",
+    "1 15 8 3000 1000 1 10 500",
+    "15 2 8 50 1000 100 144 6",
+    "1 15 60 50 10 1 60 500",
+  ] {
+    type_all(tab, line)
+    tab.press_in(row, "end")
+    expect_whole_jump(tab)
+  }
+}
+
+test "a field stays where it is while the results come and go" {
+  tab = open_still()
+  for (width, height) in [(1280, 860), (390, 800)] {
+    tab.resize(width, height)
+    tab.hover(css("#own .advice"))
+    tab.type("Longest frame", "80")
+    before = tab.bounding_box("Longest frame")
+    tab.type("Longest frame", "8")
+    expect totals(tab) == [] and tab.bounding_box("Longest frame") == before
+    tab.type("Longest frame", "80")
+  }
 }

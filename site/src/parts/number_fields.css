@@ -1,14 +1,14 @@
-.fields { display: grid; gap: 0.7rem 1rem; padding: 0.9rem 1.25rem }
+.fields { display: grid; gap: 1rem; padding: 1rem 1.25rem }
 
 .entry {
   display: grid;
-  grid-template: "label input" "range input" 1fr / 1fr 6.6rem;
+  grid-template: "label input" "range input" 1fr / 1fr 6.2rem;
   align-content: start;
   column-gap: 0.6rem;
 }
 
 label { grid-area: label; margin: 0; font-size: 0.85rem; font-weight: 500; line-height: 1.25 }
-small { grid-area: range; color: var(--dim); font-size: 0.75rem; line-height: 1.35 }
+small { grid-area: range; margin: 0; color: var(--dim); font-size: 0.75rem; line-height: 1.35 }
 .input { grid-area: input; align-self: start; border-color: var(--edge); background: var(--sky) }
 .input span { color: var(--dim); font-size: 0.8rem }
 
@@ -25,5 +25,5 @@ input { width: 100%; min-width: 0; font: 600 1rem var(--font-code) }
 }
 
 @media (max-width: 780px) {
-  .fields { grid-template-columns: 1fr 1fr; gap: 0.5rem 0.75rem; padding-inline: 1rem }
+  .fields { grid-template-columns: 1fr 1fr; gap: 0.75rem; padding-inline: 1rem }
 }

@@ -30,11 +30,13 @@ pub view Backdrop(left: Int, right: Int) {
   <polygon class="hills" points="{left},0 {@hills.join(" ")} {right + 20},0"/>
 }
 
-pub view Solids(solids: [Solid]) {
+// In a drawing that's scaled down, `zoom` enlarges the marks that have to keep their size.
+pub view Solids(solids: [Solid], zoom: F64 = 1.0) {
   for i, solid in solids key i {
     (x, y, width) = (across(solid.left), down(solid.top), across(solid.right - solid.left))
-    <rect class="solid" x={x} y={y} width={width} height={across(solid.top - solid.bottom)}/>
-    <rect class="turf" x={x} y={y} width={width} height="3"/>
+    height = across(solid.top - solid.bottom)
+    <rect class="solid" x={x} y={y} width={width} height={height}/>
+    <rect class="turf" x={x} y={y} width={width} height={min(3.0 * zoom, height)}/>
   }
 }
 
@@ -53,14 +55,14 @@ fn is_dense(states: [State]) -> Bool {
 }
 
 // A ring around a point of each move that's inside the solid which it skipped.
-pub view SkipFlags(states: [State]) {
+pub view SkipFlags(states: [State], zoom: F64 = 1.0) {
   for n in 1..states.size if not states[n].skips.is_empty() {
     (from, to) = (states[n - 1].at, states[n].at)
     <polyline class="skipping" points={line_through([from, to])}/>
     for i, skip in states[n].skips key i {
       x = part_way(across(from.x), across(to.x), skip.along)
       y = part_way(down(from.y), down(to.y), skip.along)
-      <circle class="skip" cx={x} cy={y} r="11"><title>"Skipped"</title></circle>
+      <circle class="skip" cx={x} cy={y} r={11.0 * zoom}><title>"Skipped"</title></circle>
     }
   }
 }

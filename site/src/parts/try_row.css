@@ -10,7 +10,8 @@ i { background: var(--shade) }
 
 /* A try that fails has to show, even if it's narrower than a pixel. */
 .crowded i { box-shadow: none }
-.crowded i:not(.landed) { position: relative; box-shadow: 0 0 0 0.5px var(--shade) }
+.crowded i:not(.landed) { position: relative }
+.crowded i:not(.landed)::after { content: ""; position: absolute; inset: 0 -0.5px; background: inherit }
 
 .landed { --shade: color-mix(in srgb, var(--good) 55%, var(--panel)) }
 .missed { --shade: var(--warn) }

@@ -50,10 +50,20 @@ pub view TryRow(tried: [Outcome], shown: Int, on.choose: Int, children: view()) 
     <div class="choice">
       <p><b class="which">{@title}</b> children()</p>
       // A try may be narrower than a pixel, so a pointer needs these to reach every one.
-      <button class="icon" aria-label="Previous try" aria-disabled={shown == 0} on.click={choose(shown - 1)}>
+      <button
+        class="icon"
+        aria-label="Previous try"
+        aria-disabled={shown == 0}
+        on.click={choose(shown - 1)}
+      >
         <Icon name={icons.chevron_left}/>
       </button>
-      <button class="icon" aria-label="Next try" aria-disabled={shown == @last} on.click={choose(shown + 1)}>
+      <button
+        class="icon"
+        aria-label="Next try"
+        aria-disabled={shown == @last}
+        on.click={choose(shown + 1)}
+      >
         <Icon name={icons.chevron_right}/>
       </button>
     </div>

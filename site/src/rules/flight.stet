@@ -24,6 +24,7 @@ pub fn Pacing.length(self, frame: Int) -> Time {
 pub data Flight { run: Run, books: Ledger? = none }
 
 pub fn Flight.frame_count(self) -> Int { @run.pictures.size - 1 }
+pub fn Flight.duration(self) -> Time { @run.pictures[@frame_count()].time }
 
 // Whether the update left her standing, or took her through the floor.
 fn is_down(jump: Jump, scene: Scene, state: State) -> Bool {

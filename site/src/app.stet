@@ -7,11 +7,14 @@ import ./figures/rates { Rates }
 import ./figures/same_state { SameState }
 import ./figures/stutter { Stutter }
 import ./figures/wall { Wall }
+import ./parts/copy_link { BrowserCopier, Copier }
 import ./rules/setup { Setup }
 import ./text/ending
 import ./text/field_guide { FieldGuide }
 import ./text/problems
 import ./text/tour { Tour }
+
+with Copier = BrowserCopier {}
 
 view Page() {
   var setup = Setup {}

@@ -18,9 +18,11 @@
   background: var(--sky);
 }
 
-.advice { flex: 1 1 18rem }
+.advice { flex: 1 1 0 }
 .advice p { margin: 0; font: 700 1.45rem/1.3 var(--font-serif) }
 small { color: var(--dim); font-size: 0.8rem }
+
+.unread { margin: 0; padding: 0 1.25rem 0.7rem; color: var(--warn); font-size: 0.9rem }
 
 /* This holds the results' room. A page that shrank would scroll the field that's being typed in. */
 .blank {
@@ -45,6 +47,7 @@ small { color: var(--dim); font-size: 0.8rem }
   .findings :global(.readouts) { grid-template-columns: 1fr 1fr }
   .findings :global(.readouts > :last-child) { grid-column: 1 / -1 }
   .findings :global(dd) { font-size: 0.92rem }
-  .conclusion { padding-inline: 1rem }
+  .conclusion, .unread { padding-inline: 1rem }
+  .advice { flex-basis: 100% }
   .advice p { font-size: 1.25rem }
 }

@@ -1,4 +1,5 @@
 // Figure 9 checks a designer's own jump on a player's machine, and says which cures to ask for.
+import ../parts/copy_link { CopyLink }
 import ../parts/cure_switches { CureSwitches }
 import ../parts/figure { Figure }
 import ../parts/number_fields { NumberFields }
@@ -8,6 +9,7 @@ import ../parts/try_row { TryRow }
 import ../parts/words { Tone }
 import ../rules/cures { Cure }
 import ../rules/jump { Outcome }
+import ../rules/link { Link }
 import ../rules/machines { fastest_rate }
 import ../rules/numbers as entered { Entries, Numbers }
 import ../rules/tries { Advice }
@@ -20,6 +22,7 @@ pub view OwnJump() {
 
   // This is none until the reader chooses a try, and again after any change to the case.
   var picked: Int? = none
+  var is_link_bad = false
 
   live numbers = Numbers.read(@entries)
   live tried = @numbers.map(numbers => tries.outcomes(numbers, @chosen)) else []
@@ -37,6 +40,29 @@ pub view OwnJump() {
     @previous_end = @end
   }
 
+  fn start_afresh() {
+    @picked = none
+    @is_link_bad = false
+  }
+
+  fn open(found: Link?) {
+    @entries = found?.numbers.entries() else entered.first_entries()
+    @chosen = found?.chosen else []
+    @picked = found?.shown
+    @is_link_bad = found is none
+    Window.scroll_to("own")
+  }
+
+  // The browser says "popstate" even for the link that it's already at.
+  task follow_links {
+    loop {
+      address = Window.address()
+      fragment = address.cut('#').1 else ""
+      if link.is_link(fragment) { open(Link.read(fragment)) }
+      await Window.wait_for(["popstate"])
+    }
+  }
+
   <Figure
     id="own"
     number={9}
@@ -44,8 +70,13 @@ pub view OwnJump() {
     hint="Type your numbers, and the player’s."
     clock={@clock}
   >
+    if @is_link_bad {
+      <p class="unread" role="alert">
+        "That link couldn't be read, so this is the essay’s own jump."
+      </p>
+    }
     <div class="bench">
-      <div class="case" on.input={@picked = none}>
+      <div class="case" on.input={start_afresh()}>
         <NumberFields entries={edit @entries}/>
         <CureSwitches chosen={edit @chosen}/>
       </div>
@@ -61,7 +92,10 @@ pub view OwnJump() {
           </TryRow>
           <Totals numbers={numbers} chosen={@chosen} tried={@tried}/>
         </div>
-        <div class="conclusion"><Recommendation numbers={numbers}/></div>
+        <div class="conclusion">
+          <Recommendation numbers={numbers}/>
+          <CopyLink fragment={Link { numbers, chosen: @chosen, shown: @shown }.fragment()}/>
+        </div>
       } else {
         <p class="blank">"The results will be back when every number is in its range."</p>
       }

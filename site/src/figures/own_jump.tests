@@ -1,5 +1,6 @@
-import test_tabs { BrowserTab, css, wait }
+import test_tabs { BrowserTab, css, open_blank_tab, open_tab, wait }
 import ../helpers { attribute_of, is_inside, number_of, open_still, pip_in, points_of }
+import ../parts/copy_link { Copier }
 import ../rules/numbers { Field }
 
 with test_tabs
@@ -299,4 +300,86 @@ test "a field stays where it is while the results come and go" {
     expect totals(tab) == [] and tab.bounding_box("Longest frame") == before
     tab.type("Longest frame", "80")
   }
+}
+
+fn entries(tab: BrowserTab) -> Text { Field.all.map(field => tab.value(field.label)).join(" ") }
+
+fn is_in_view(tab: BrowserTab) -> Bool { -1.0 <= tab.bounding_box(css("#own")).y < 100.0 }
+
+// Gives the link's path and fragment.
+fn copy_real_gravity(tab: BrowserTab) -> Text {
+  type_all(tab, "5 6.3 9.8 450 150 20 30 120")
+  expect totals(tab)[1..] == ["Lands in 26 of 28 tries", sure_from(23)]
+  expect choice(tab) == "Try 27 of 28: Goes through the ledge"
+  flip(tab, :sweeping)
+  expect totals(tab)[1] == "Lands in 28 of 28 tries"
+  for _ in 1..5 { tab.click("Next try") }
+
+  tab.click("Copy link")
+  expect tab.is_visible("Link copied")
+  address = tab.copied() else panic("nothing was copied")
+  expect address.starts_with("http") and address.contains("/#")
+  "/#{address.cut('#').1 else ""}"
+}
+
+test "a copied link opens at the figure, with the same numbers, switches and try" {
+  set_time_limit(120s)
+  address = copy_real_gravity(open_still())
+  for (width, height) in [(1280, 860), (390, 800)] {
+    tab = open_blank_tab()
+    tab.resize(width, height)
+    tab.visit(address)
+    wait(200ms)
+    expect is_in_view(tab) and entries(tab) == "5 6.3 9.8 450 150 20 30 120"
+    expect Cure.all.map(cure => tab.is_checked(css("#own [name={cure.name}]")))
+      == [false, true, false]
+    expect choice(tab) == "Try 5 of 28: Lands on the ledge" and messages(tab) == []
+    tab.close()
+  }
+}
+
+test "a bad link says so and opens the first case, and a good one replaces it every time" {
+  set_time_limit(120s)
+  tab = open_still()
+  address = copy_real_gravity(tab)
+  tab.click("Next try")
+  expect not tab.is_visible("Link copied")
+
+  bad = address.replace("gravity=9.8", "gravity=0")
+  tab.visit(bad)
+  for each in [tab, open_tab(bad), open_tab("/#case?run=%")] {
+    expect each.has_text(css("#own [role=alert]"), "That link couldn't be read")
+      and is_in_view(each)
+    expect entries(each) == "6 8.8 20 355 155 30 60 80" and each.count(css("#own :checked")) == 0
+    expect choice(each) == "Try 37 of 37: Goes through the ledge"
+  }
+
+  for _ in 0..2 {
+    tab.type("Gravity", "30")
+    expect messages(tab) == [] and tab.is_focused("Gravity")
+    tab.visit(address)
+    expect messages(tab) == [] and entries(tab) == "5 6.3 9.8 450 150 20 30 120"
+  }
+}
+
+test "an address that isn't a link to a case is left alone" {
+  tab = open_tab("/?utm_source=mail#rates")
+  expect messages(tab) == [] and not is_in_view(tab)
+}
+
+type NoClipboard {}
+
+NoClipboard is Copier {
+  fn write(self, _text: Str) -> Copier.write { :refused }
+}
+
+test "if the browser won't copy the link, it's shown until the case changes"
+    with Copier = NoClipboard {} {
+  tab = open_still()
+  tab.resize(390, 800)
+  tab.click("Copy link")
+  expect tab.has_text(css("#own code"), "/#case?run=6&jump=8.8&gravity=20&")
+  expect not tab.is_visible("Link copied") and not tab.overflows_horizontally(css("html, #own"))
+  flip(tab, :sweeping)
+  expect tab.count(css("#own code")) == 0
 }

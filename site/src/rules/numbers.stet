@@ -74,6 +74,7 @@ pub fn Numbers.read(entries: Entries) -> Numbers? {
 }
 
 pub fn Numbers.get(self, field: Field) -> Number { @values[Int(field)] }
+pub fn Numbers.entries(self) -> Entries { @values.map(shown) }
 pub fn Numbers.rate(self) -> Rate { whole(@get(:rate)) }
 pub fn Numbers.long_frame(self) -> Time { whole(@get(:longest)) * millisecond }
 

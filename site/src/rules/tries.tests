@@ -1,11 +1,6 @@
 import ./frames { Frames }
-import ./numbers { Field, Number }
+import ./number_helpers { Place, case, case_at }
 import ./units { Time, millisecond, second }
-
-// The numbers are in the fields' order.
-fn case(line: Str) -> Numbers {
-  Numbers.read(line.words().list().map(word => Text(word))) else panic("{line} doesn't read")
-}
 
 fn times(how_many: Int, outcome: Outcome) -> List<Outcome> { List.filled(how_many, outcome) }
 
@@ -65,19 +60,6 @@ test "a jump under real gravity, and one that takes 486 frames" {
   expect outcomes(case("8 15 8 2000 500 10 144 500"), [:sweeping]) == times(486, :landed)
 }
 
-// Each place is how far along its field's range a number is, in hundredths.
-fn case_at(places: [Int]) -> Numbers {
-  var entries = entered.first_entries()
-  for field in Field.all {
-    least = field.least_among(entries).units
-    step = if field.has_tenths { 1 } else { 10 }
-    units = least + (field.most.units - least) * places[Int(field)] / 100 / step * step
-    entries[Int(field)] = entered.shown(Number.units(units))
-  }
-
-  Numbers.read(entries) else panic("the numbers are in range")
-}
-
 const cure_sets: List<List<Cure>> = [[], [:sweeping], [:fixed_steps], Cure.all]
 
 test "at every corner of the ranges, she comes down well short of the floor's far end" {
@@ -94,8 +76,6 @@ test "at every corner of the ranges, she comes down well short of the floor's fa
     }
   }
 }
-
-type Place = Int where 0 <= it <= 100
 
 test "any try is what the essay's own loops make of its frames, until she's down" (
   places: [Place; 8],

@@ -3,12 +3,16 @@ import browser
 import icons { Icon }
 
 // A page test can't make the browser's own clipboard refuse, so it's behind this port.
-pub port Copier { write(text: Str) within 5s -> copied | refused }
+pub port Copier {
+  write(text: Str) within 5s -> copied | refused
+}
 
 pub data BrowserCopier {}
 
 pub BrowserCopier is Copier {
-  fn write(self, text: Str) -> Copier.write { if await Clipboard.write(text) { :copied } else { :refused } }
+  fn write(self, text: Str) -> Copier.write {
+    if await Clipboard.write(text) { :copied } else { :refused }
+  }
 }
 
 data Attempt { fragment: Text, address: Text, is_copied: Bool }
@@ -28,7 +32,9 @@ pub view CopyLink(fragment: Str) {
   // What was said of one link isn't true of the next.
   live current = if @attempt?.fragment == fragment { @attempt } else { none }
 
-  <span class="copied" role="status">if @current?.is_copied == true { "Link copied" }</span>
+  <span class="copied" role="status">
+    if @current?.is_copied == true { "Link copied" }
+  </span>
   <button class="primary" on.click={copy_link()}><Icon name={icons.link}/>"Copy link"</button>
   if @current is some(failed) and not failed.is_copied {
     <p class="by-hand" role="alert">

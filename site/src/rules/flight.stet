@@ -32,11 +32,16 @@ fn is_down(jump: Jump, scene: Scene, state: State) -> Bool {
     and (scene.is_standing(state.at) or state.skips.any(skip => skip.solid == jump.floor))
 }
 
+// She started the jump, and wasn't down before the last of these states.
+spec fn is_in_flight(states: [State], jump: Jump) -> Bool {
+  states.size >= 1
+    and states[0] == jump.scene().first_state()
+    and every n in 0..states.size - 1 { not is_down(jump, jump.scene(), states[n]) }
+}
+
 // The last update leaves her down, and no earlier one does.
-pub spec fn ends_when_down(states: [State], jump: Jump) -> Bool {
-  states.size >= 2 and every n in 0..states.size {
-    is_down(jump, jump.scene(), states[n]) == (n == states.size - 1)
-  }
+spec fn ends_when_down(states: [State], jump: Jump) -> Bool {
+  is_in_flight(states, jump) and is_down(jump, jump.scene(), states[states.size - 1])
 }
 
 // There's a picture at each of the pacing's boundaries, and the last has her where she came down.
@@ -106,6 +111,16 @@ fn fly_per_frame(jump: Jump, pacing: Pacing, check: Check) -> Run {
   scene = jump.scene()
   var states: List<State> = [scene.first_state()]
   while not is_down(jump, scene, states[states.size - 1]) {
+    invariant is_in_flight(states, jump) and is_flagged_truly(states, scene, check)
+    invariant every n in 1..states.size {
+      states[n] == scene.update(states[n - 1], pacing.length(n - 1), check)
+        and states[n].time == states[n - 1].time + pacing.length(n - 1)
+    }
+
+    invariant every later in 0..states.size {
+      every earlier in 0..later { states[earlier].time < states[later].time }
+    }
+
     frame = states.size - 1
     states.push(scene.update(states[frame], pacing.length(frame), check))
   }
@@ -128,18 +143,61 @@ fn fly_fixed(jump: Jump, pacing: Pacing, check: Check, is_blended: Bool) -> Flig
   var states: List<State> = [scene.first_state()]
   var pictures = List<Picture>()
   while not is_down(jump, scene, states[states.size - 1]) {
+    invariant is_in_flight(states, jump) and is_flagged_truly(states, scene, check)
+    invariant is_stepped(states, scene, stepping.step, check)
+    invariant ledger.stepping == stepping and states.size <= ledger.steps + 1
+    invariant states.size == ledger.steps + 1 or is_down(jump, scene, states[states.size - 1])
+    invariant leads_up_to(pictures, ledger, pacing)
+    invariant pictures.is_empty()
+      or not is_down(jump, scene, states[pictures[pictures.size - 1].updates])
+    invariant every picture in pictures { is_placed(picture, states, stepping.step, is_blended) }
+
     frame = pictures.size
     pictures.push(picture_of(states, ledger, is_blended))
     _ = ledger.enter(pacing.length(frame))
-    while states.size <= ledger.steps and not is_down(jump, scene, states[states.size - 1]) {
-      states.push(scene.update(states[states.size - 1], stepping.step, check))
-    }
+    step_until_down(edit states, jump, scene, check, ledger.steps)
   }
 
   // This one isn't blended, or it would leave her in the air for good.
   last = states.size - 1
   pictures.push(Picture { time: ledger.elapsed, at: states[last].at, updates: last })
   Flight { run: Run(states, pictures), books: ledger }
+}
+
+// The pictures are those of each boundary before the one that the ledger has got to.
+spec fn leads_up_to(pictures: [Picture], ledger: Ledger, pacing: Pacing) -> Bool {
+  if pictures.is_empty() { return ledger.elapsed == 0 and ledger.steps == 0 }
+  last = pictures[pictures.size - 1]
+  pictures[0].time == 0
+    and pictures[0].updates == 0
+    and ledger.elapsed == last.time + pacing.length(pictures.size - 1)
+    and ledger.steps == last.updates + steps_between(stepping, last.time, ledger.elapsed)
+    and every i in 1..pictures.size {
+      pictures[i].time == pictures[i - 1].time + pacing.length(i - 1)
+        and pictures[i].updates - pictures[i - 1].updates
+          == steps_between(stepping, pictures[i - 1].time, pictures[i].time)
+    }
+    and every later in 0..pictures.size {
+      every earlier in 0..later { pictures[earlier].time < pictures[later].time }
+    }
+}
+
+// Runs steps until there have been this many in all, or she's down.
+fn step_until_down(edit states: List<State>, jump: Jump, scene: Scene, check: Check, steps: Int) {
+  proved require scene == jump.scene() and is_in_flight(states, jump) and states.size <= steps + 1
+  proved require is_flagged_truly(states, scene, check)
+    and is_stepped(states, scene, stepping.step, check)
+  claim is_in_flight(states, jump) and is_flagged_truly(states, scene, check)
+  claim is_stepped(states, scene, stepping.step, check)
+  claim old states.size <= states.size <= steps + 1 and states[..old states.size] == old states
+  claim states.size == steps + 1 or is_down(jump, scene, states[states.size - 1])
+
+  while states.size <= steps and not is_down(jump, scene, states[states.size - 1]) {
+    invariant is_in_flight(states, jump) and is_flagged_truly(states, scene, check)
+    invariant is_stepped(states, scene, stepping.step, check)
+
+    states.push(scene.update(states[states.size - 1], stepping.step, check))
+  }
 }
 
 // A flight always comes to a verdict.
@@ -161,5 +219,17 @@ pub proof fn same_states_in_every_try(
 
   claim if fly(jump, cures.0, pacings.0) returns one {
     if fly(jump, cures.1, pacings.1) returns other { one.run.states == other.run.states }
+  }
+
+  if fly(jump, cures.0, pacings.0) returns one {
+    if fly(jump, cures.1, pacings.1) returns other {
+      game_loop.steps_agree(
+        one.run.states,
+        other.run.states,
+        jump.scene(),
+        stepping.step,
+        check_under(cures.0),
+      )
+    }
   }
 }

@@ -62,10 +62,18 @@ pub spec fn Scene.flags_match(self, from: Point, state: State) -> Bool {
     }
 }
 
+// Gravity takes its share of her climb, or of the speed that she jumps with.
+pub spec fn Scene.is_pulled(self, before: State, after: State) -> Bool {
+  lost = @climb_lost_by(after.time) - @climb_lost_by(before.time)
+  if @is_standing(before.at) { return after.climb == 0 or after.climb == @jump_speed - lost }
+  @is_under_ceiling(before.at) or after.climb == before.climb - lost
+}
+
 // Moves the game on by `length`. It's told nothing about frames or about the machine.
 pub fn Scene.update(self, before: State, length: Time, check: Check) -> State {
   claim result.time == before.time + length
   claim @flags_match(before.at, result)
+  claim @is_pulled(before, result)
 
   // No move ends inside a solid, so one that's flagged was left again, and not merely entered.
   claim if @is_clear(before.at) { @is_clear(result.at) }
@@ -119,7 +127,7 @@ pub fn Scene.is_standing(self, at: Point) -> Bool {
   @solids.any(solid => at.y == solid.top and solid.left <= at.x <= solid.right)
 }
 
-fn Scene.is_under_ceiling(self, at: Point) -> Bool {
+pub fn Scene.is_under_ceiling(self, at: Point) -> Bool {
   @solids.any(solid => at.y == solid.bottom and solid.left <= at.x <= solid.right)
 }
 

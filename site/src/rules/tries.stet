@@ -40,6 +40,14 @@ pub fn outcomes(numbers: Numbers, cures: [Cure]) -> List<Outcome> {
 
 // The first try that doesn't land, or else the first.
 pub fn first_to_show(tried: [Outcome]) -> Int {
+  claim if tried.all(outcome => outcome == :landed) {
+    result == 0
+  } else {
+    0 <= result < tried.size
+      and tried[result] != :landed
+      and every n in 0..result { tried[n] == :landed }
+  }
+
   tried.find_where(outcome => outcome != :landed) else 0
 }
 

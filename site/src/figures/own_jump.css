@@ -1,4 +1,4 @@
-.bench { display: grid; grid-template-columns: 21rem minmax(0, 1fr); border-top: 1px solid var(--raised) }
+.bench { display: grid; grid-template-columns: 22rem minmax(0, 1fr); border-top: 1px solid var(--raised) }
 .case { border-right: 1px solid var(--raised) }
 .case :global(.switches) { border-top: 1px solid var(--raised) }
 

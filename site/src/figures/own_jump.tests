@@ -289,6 +289,15 @@ test "the smallest, the steepest and the flattest jumps fit too" {
   }
 }
 
+test "every field has room for its longest entry" {
+  tab = open_still()
+  type_all(tab, "14.5 14.5 59.5 3000 1000 100 144 500")
+  for width in [340, 800, 1280] {
+    tab.resize(width, 860)
+    expect not tab.overflows_horizontally(css("#own .entry input"))
+  }
+}
+
 test "a field stays where it is while the results come and go" {
   tab = open_still()
   for (width, height) in [(1280, 860), (390, 800)] {

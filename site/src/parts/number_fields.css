@@ -2,7 +2,7 @@
 
 .entry {
   display: grid;
-  grid-template: "label input" "range input" 1fr / 1fr 6.2rem;
+  grid-template: "label input" "range input" 1fr / 1fr 7.2rem;
   align-content: start;
   column-gap: 0.6rem;
 }

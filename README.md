@@ -36,28 +36,40 @@ The proofs are about the engine in site/src/rules, and cover every call that ret
 
 - for any two sets of frames, whatever their step limits, and with blending on or off (`same_state_at_any_frame_rate`);
 - that with fixed steps on in figures 5 and 8, the four machines have the very same states from first to last (`trials_with`, `Problem.trials`);
-- that in figure 7 each machine has the same states as the reader's own frames, as far as both get (`same_state_on_every_machine`). Finding the frame and the state for a row of the table is only tested.
+- that in figure 7 each machine has the same states as the reader's own frames, as far as both get (`same_state_on_every_machine`). Finding the frame and the state for a row of the table is only tested;
+- that in figure 9 every try, at every rate, has the very same states from first to last, however much time is dropped (`same_states_in_every_try`).
 
 **Elapsed time is always simulated, carried over or dropped.** It's proved:
 
 - that the three add up to the frames' time at every boundary, that less than a step is ever carried, and that only whole steps are dropped, by a frame that has run all the steps it may (`Ledger`);
 - that each frame runs one step for each that ends during it, up to the limit, that a run takes just as many steps as its books say, and that no time is lost if every frame fits within the limit (`run_fixed`);
-- that figure 6's row of steps adds up to the books at every boundary, with each frame's simulated steps before its dropped ones (`fates`), and that the books for a moment are those of the picture for that moment (`ledger_at`). The sentence about the longest frame is only tested.
+- that figure 6's row of steps adds up to the books at every boundary, with each frame's simulated steps before its dropped ones (`fates`), and that the books for a moment are those of the picture for that moment (`ledger_at`). The sentence about the longest frame is only tested;
+- that a try in figure 9 keeps the same books, up to the end of the frame in which she comes down (`fly`).
 
 **A skipped wall is flagged only when the path really crossed it.** Touching a surface isn't crossing, and cutting through a corner is. It's proved:
 
-- that each flag comes with a point of that update's straight move which is strictly inside the solid, and that a solid with no flag has no such point. That holds for every update of every run, in both loops (`flags_match`, `is_flagged_truly`);
+- that each flag comes with a point of that update's straight move which is strictly inside the solid, and that a solid with no flag has no such point. That holds for every update of every run, in both loops and in figure 9 (`flags_match`, `is_flagged_truly`);
 - that a run which starts outside the solids never stops inside one, so a flag means going in and coming out;
-- that the jump is said to go through something just when the floor or the ledge was flagged (`outcome`), that a run's count of skips is zero just when it has no flags (`skip_count`), and that the level counts the flags up to the update that decides it, which is also the last of the states that its trails are drawn from (`ending`, `played`). Where the rings are drawn, and how many, is only tested.
+- that the jump is said to go through something just when the floor or the ledge was flagged (`Jump.outcome`), that a run's count of skips is zero just when it has no flags (`skip_count`), and that the level counts the flags up to the update that decides it, which is also the last of the states that its trails are drawn from (`ending`, `played`). Where the rings are drawn, and how many, is only tested.
+
+**Figure 9's advice is true.** It's proved:
+
+- that it offers just those choices of fixed steps and swept checks under which the steady run and every try land, and from which no cure can be spared. It says to retune just when none of the four choices is enough (`advise`). That blending changes no count is only tested;
+- that a run has just the cures that were asked for, stops at the first update that leaves her standing or takes her through the floor (`fly`), and isn't then "Still in the air" (`never_still_in_the_air`). That such an update always comes is only tested;
+- that from her takeoff, or from any later update, her climb falls by what the gravity gives to within 1 mm/s, so long as she doesn't hit her head (`climb_follows_gravity`);
+- that the row has a verdict for each frame of the steady run (`outcomes`), which try is shown first (`first_to_show`), and that the steady rate which is named is the lowest from which she lands at every rate up to 144 fps (`lowest_sure_rate`);
+- that there are results just when every entry reads, and then each number is in its field's range (`Numbers`), and that no link opens on a try that doesn't exist (`Link.read`).
+
+Those claims share some helpers with the code, which are only tested: reading an entry, turning the numbers into a jump, putting the long frame in its place, and telling a landing from a miss. It's also only tested that a link reads back as it was written.
 
 These are proved too.
 
 - **A run has just the cures that were asked for** (`run_with`, `trials_with`), and none in `plain_run` and `plain_trials`. The runs of figures 6 and 7 have all three, with the step and the limit that they're given, and never go through anything (`Setup.run_on`, `Setup.run_at`).
-- **A picture agrees with the game.** There's one at each boundary, with that boundary's time and the number of updates run by then. It's at the latest state. With blending it's between the last two, as far as the clock has got into the next step, to within a ten-millionth of a meter. The picture for a moment is the latest one so far (`picture_at`).
+- **A picture agrees with the game.** There's one at each boundary, with that boundary's time and the number of updates run by then. It's at the latest state. With blending it's between the last two, as far as the clock has got into the next step, to within a ten-millionth of a meter. The last picture of a try in figure 9 is never blended, and has her where she came down. The picture for a moment is the latest one so far (`picture_at`).
 - **A swept run that starts outside the solids goes through none.** That holds because each move is checked, and shortened until it's clear. The shortening always ends, and no move goes further than her speed takes her.
 - **Nothing stops her in the open.** A move is shortened only if a solid is in its way, and then it ends on a surface (`move_toward`). An update that starts and ends in the open air takes her just as far as her speeds do, until she has fallen out of the world (`Scene.update`). How far she gets along a surface, as when she runs on the floor up to a wall, is only tested.
 - **Figure 3's safe rate** is the lowest at which a frame, rounded up to a tenth of a millisecond, moves her no further than the wall is thick (`safe_rate`). At that rate or above, no dash goes through a wall anywhere on the track (`safe_rate_is_safe`). Below it, such a frame takes her through if it starts just short of the wall (`slower_is_luck`). That a card speaks of luck only below that rate is only tested.
-- **Pip is said never to leave the floor** just when no update has her above it, for any frames with no cures, as in figures 1 and 2. That's just when the first frame lasts 440 ms or more (`grounded_by_first_frame`). The first half holds for any other run that goes through nothing, such as figure 6's (`outcome`). That figure 2 then explains it, and counts it as missing the ledge, is only tested.
+- **Pip is said never to leave the floor** just when no update has her above it, for any frames with no cures, as in figures 1 and 2. That's just when the first frame lasts 440 ms or more (`grounded_by_first_frame`). The first half holds for any other run that goes through nothing, such as figure 6's (`Jump.outcome`). That figure 2 then explains it, and counts it as missing the ledge, is only tested.
 - **Frames.** A steady rate's boundaries don't drift. Dragging keeps the boundaries in order, and keeps the total time. If no frame was shorter than 4 ms, then none is after a drag to a time that's within reach (`dragged`, `within_reach`).
 
 ## What's only tested
@@ -87,6 +99,12 @@ The engine's `require` lines, such as that a frame's length isn't negative, are 
 - Figure 5 loops after 1.2 s, before the laptop's slide is over. Its trail and its words give the whole slide, and figure 4 plays all of it.
 - The arrow keys move a boundary by 10 ms, where a mouse moves it by 1 ms. That's enough to win every dare.
 - Nothing is saved, not even the reader's frames or their run of the level. A new run replaces the last.
+- In figure 9, an entry is read by its value, so "9.80" is 9.8. So is "9,8", since some phones' number pads have no point.
+- The longest frame is never changed for the reader. So at 12 fps or less, the first case's 80 ms gets a message until it's raised.
+- A try drops what its long frame drops, even if she comes down during that frame.
+- The floor and the ledge that "don't end" stop at 100 m. At the corners of the ranges, no run that's tested gets two thirds of the way there.
+- Figure 9's picture fits the true curve, the ledge's corner and all of the chosen try, including any fall below the floor. Pip and the rings keep their size, so they aren't to scale. The true curve stops at the first solid that it meets.
+- A link is all in the address's fragment, which begins `#case`, so no server sees it. A part that's repeated or unknown makes it bad, and so does blending without fixed steps. The address doesn't follow the reader's edits.
 
 ## The code
 
@@ -97,4 +115,6 @@ The page uses Stet's look, its icons, and extra/data_table for both tables. Thes
 - extra/panes and its divider resize two neighbors by pixels. Here a boundary moves in time and swallows others, and seventy dividers would be seventy tab stops.
 - extra/gestures is for panning and zooming, and widgets/range_slider is for two thumbs.
 - widgets/shortcuts is for commands across a page. The few keys here belong to the control that has the focus.
+- widgets/list_keys moves through a list's items. Figure 9's row of tries is a slider, whose up and down keys go the other way.
+- widgets/toasts would put "Link copied" in a corner of the window. It's beside the button here, where the address stays if copying fails.
 - extra/code_view colors source code for copying. The two listings here are a few lines of plain words.

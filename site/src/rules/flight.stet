@@ -147,6 +147,7 @@ fn fly_fixed(jump: Jump, pacing: Pacing, check: Check, is_blended: Bool) -> Flig
   var states: List<State> = [scene.first_state()]
   var pictures = List<Picture>()
   while not is_down(jump, scene, states[states.size - 1]) {
+    // The states are the flight so far. They keep up with the books until she's down.
     invariant is_in_flight(states, jump) and is_flagged_truly(states, scene, check)
     invariant is_stepped(states, scene, stepping.step, check)
     invariant ledger.stepping == stepping and states.size <= ledger.steps + 1

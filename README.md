@@ -21,12 +21,13 @@ Read it from the top, and play with each figure.
 
 ## Checking your own jump
 
-In figure 9, a *case* is eight numbers and the three switches. An entry that's out of range gets a message, and there are no results until it's mended.
+In figure 9, a *case* is nine numbers and the three switches. An entry that's out of range gets a message, and there are no results until it's mended.
 
 - **A run** is figure 1's jump with those numbers, over a floor and a ledge that don't end on the right. It lasts until an update leaves Pip standing or takes her through the floor, so she's never "Still in the air". Rounding keeps her climb within 1 mm/s of what the gravity gives.
 - **The tries.** There's one for each frame of the steady run, with the long frame in that frame's place. **Only this one long frame is tried:** not two in a jump, and not a shorter or a longer one. With fixed steps, every try at every rate has the same states.
-- **The advice** ignores the switches. Cures are enough if the steady run and every try land under them, and the advice names none that can be spared.
-- **A link** holds the case and the chosen try. One with any part bad or missing says so, and opens the first case.
+- **The engine's cap** is from 20 to 500 ms, and 500 changes no frame. The game treats any longer frame as being just that long, whichever switches are on. That goes for steady frames too, and for the other machines. The player still waits out the whole frame, and so does the playback. The time that's cut off counts as dropped.
+- **The advice** ignores the switches, but follows the cap, which isn't a cure. Cures are enough if the steady run and every try land under them, and the advice names none that can be spared.
+- **A link** holds the case and the chosen try. One with any part bad or missing says so, and opens the first case. Only the cap may be missing, since older links have none, and it's then 500 ms.
 
 ## The rules, and what's proved
 
@@ -100,7 +101,7 @@ The engine's `require` lines, such as that a frame's length isn't negative, are 
 - The arrow keys move a boundary by 10 ms, where a mouse moves it by 1 ms. That's enough to win every dare.
 - Nothing is saved, not even the reader's frames or their run of the level. A new run replaces the last.
 - In figure 9, an entry is read by its value, so "9.80" is 9.8. So is "9,8", since some phones' number pads have no point.
-- The longest frame is never changed for the reader. So at 12 fps or less, the first case's 80 ms gets a message until it's raised.
+- Neither the longest frame nor the cap is ever changed for the reader. So at 12 fps or less, the first case's 80 ms gets a message until it's raised.
 - A try drops what its long frame drops, even if she comes down during that frame.
 - The floor and the ledge that "don't end" stop at 100 m. At the corners of the ranges, no run that's tested gets two thirds of the way there.
 - Figure 9's picture fits the true curve, the ledge's corner and all of the chosen try, including any fall below the floor. Pip and the rings keep their size, so they aren't to scale. The true curve stops at the first solid that it meets.

@@ -203,6 +203,29 @@ test "the picture has the chosen try beside the true curve, with its ring and it
   expect pip_in(tab, "#own") == (48, 58)
 }
 
+test "the picture follows swept checks" {
+  tab = open_still()
+  tab.type("Longest frame", "100")
+  tab.press_in(row, "end")
+  expect choice(tab).starts_with("Try 37 of")
+  expect tab.count(css("#own .skip")) == 1 and pip_in(tab, "#own") == (512, 0)
+  flip(tab, :sweeping)
+  tab.press_in(row, "end")
+  expect choice(tab).starts_with("Try 37 of")
+  expect tab.count(css("#own .skip")) == 0 and pip_in(tab, "#own") == (363, 155)
+}
+
+// Try 1's long frame runs four steps of 12 cm, and blending draws her a step behind.
+test "the picture follows fixed steps and blending" {
+  tab = open_still()
+  for (cure, at) in [(Cure.fixed_steps, (48, 62)), (:blending, (36, 48))] {
+    flip(tab, cure)
+    tab.type(css("#own [aria-label=Time]"), "900")
+    expect choice(tab).starts_with("Try 1 of") and tab.texts(css("#own .time")) == ["0.09 s"]
+    expect pip_in(tab, "#own") == at
+  }
+}
+
 test "a paused picture that's at its end stays there, however long the next try is" {
   tab = open_still()
   tab.press_in(row, "home")

@@ -1,7 +1,7 @@
 // A jump that's played until Pip is down, however many frames that takes.
 import ./cures { Cure, check_under, stepping }
 import ./frames { Rate }
-import ./game_loop { Picture, Run, is_flagged_truly, is_placed, is_stepped, picture_of }
+import ./game_loop { Picture, Run, is_flagged_truly, is_placed_by, is_stepped, picture_of }
 import ./jump as jumps { Jump }
 import ./ledger { Ledger, steps_between }
 import ./physics { Check, Scene, State }
@@ -9,9 +9,13 @@ import ./units { Time, second, speed_per_tick }
 
 pub data LongFrame { frame: Int, length: Time } where length > 0
 
-// A steady rate's frames, without end. A long frame takes the place of one of them.
-pub data Pacing { rate: Rate, long: LongFrame? = none }
+// The most that an engine lets a frame count for.
+pub type Cap = Time where it > 0
 
+// A steady rate's frames, without end. A long frame takes the place of one of them.
+pub data Pacing { rate: Rate, long: LongFrame? = none, cap: Cap? = none }
+
+// How long the player waits.
 pub fn Pacing.length(self, frame: Int) -> Time {
   require frame >= 0
   claim result > 0
@@ -20,11 +24,28 @@ pub fn Pacing.length(self, frame: Int) -> Time {
   (frame + 1) * second / @rate - frame * second / @rate
 }
 
-// With fixed steps there are books too, as they stood after the last frame.
-pub data Flight { run: Run, books: Ledger? = none }
+// How long the game takes the frame to have been.
+fn Pacing.capped(self, frame: Int) -> Time {
+  require frame >= 0
+
+  if @cap is some(cap) { min(@length(frame), cap) } else { @length(frame) }
+}
+
+// The game's clock, after this many frames.
+spec fn Pacing.game_time(self, frames: Int) -> Time {
+  if frames <= 0 { 0 } else { @game_time(frames - 1) + @capped(frames - 1) }
+}
+
+// The pictures go by the player's clock. The game's is behind that by `cut`, which is all that the
+// cap took off the frames. With fixed steps there are books too, as they stood after the last
+// frame, and they have only the time that the game was given.
+pub data Flight { run: Run, cut: Time, books: Ledger? = none }
 
 pub fn Flight.frame_count(self) -> Int { @run.pictures.size - 1 }
 pub fn Flight.duration(self) -> Time { @run.pictures[@frame_count()].time }
+
+// The time that the player waited, and that the game will never simulate.
+pub fn Flight.dropped(self) -> Time { @cut + (@books?.dropped else 0) }
 
 // Whether the update left her standing, or took her through the floor.
 fn is_down(jump: Jump, scene: Scene, state: State) -> Bool {
@@ -59,32 +80,36 @@ spec fn is_paced_by(run: Run, pacing: Pacing) -> Bool {
     }
 }
 
-// Each frame has one update, as long as that frame is, and a picture of it.
+// Each frame has one update, as long as that frame is under the cap, and a picture of it.
 spec fn follows_pacing(run: Run, scene: Scene, pacing: Pacing, check: Check) -> Bool {
   run.states.size == run.pictures.size
     and run.states[0] == scene.first_state()
     and every frame in 0..run.states.size - 1 {
-      run.states[frame + 1] == scene.update(run.states[frame], pacing.length(frame), check)
+      run.states[frame + 1] == scene.update(run.states[frame], pacing.capped(frame), check)
     }
     and every i, picture in run.pictures { picture.updates == i and picture.at == run.states[i].at }
 }
 
+// The steps that are due in a frame, by the game's clock.
+spec fn Pacing.steps_in(self, frame: Int) -> Int {
+  steps_between(stepping, @game_time(frame), @game_time(frame + 1))
+}
+
 // Each frame runs the steps that are due, but the last stops at the one that leaves her down. The
-// books still have the whole of that frame.
-spec fn follows_books(run: Run, books: Ledger, is_blended: Bool) -> Bool {
+// books still have the whole of that frame, up to the cap.
+spec fn follows_books(run: Run, books: Ledger, pacing: Pacing, is_blended: Bool) -> Bool {
   count = run.pictures.size - 1
   (before, last) = (run.pictures[count - 1], run.pictures[count])
   books.stepping == stepping
-    and books.elapsed == last.time
-    and books.steps == before.updates + steps_between(stepping, before.time, last.time)
+    and books.elapsed == pacing.game_time(count)
+    and books.steps == before.updates + pacing.steps_in(count - 1)
     and before.updates < last.updates <= books.steps
     and run.pictures[0].updates == 0
     and every i in 1..count {
-      run.pictures[i].updates - run.pictures[i - 1].updates
-        == steps_between(stepping, run.pictures[i - 1].time, run.pictures[i].time)
+      run.pictures[i].updates - run.pictures[i - 1].updates == pacing.steps_in(i - 1)
     }
     and every i in 0..count {
-      is_placed(run.pictures[i], run.states, stepping.step, is_blended)
+      is_placed_by(pacing.game_time(i), run.pictures[i], run.states, stepping.step, is_blended)
     }
 }
 
@@ -97,90 +122,100 @@ pub fn fly(jump: Jump, cures: [Cure], pacing: Pacing) -> Flight {
   claim (result.books is not none) == cures.has(:fixed_steps)
   claim if result.books is some(books) {
     is_stepped(result.run.states, jump.scene(), stepping.step, check)
-      and follows_books(result.run, books, cures.has(:blending))
+      and follows_books(result.run, books, pacing, cures.has(:blending))
   } else {
     follows_pacing(result.run, jump.scene(), pacing, check)
   }
 
   chosen: Check = if cures.has(:sweeping) { :swept } else { :end_point }
   if cures.has(:fixed_steps) { return fly_fixed(jump, pacing, chosen, cures.has(:blending)) }
-  Flight { run: fly_per_frame(jump, pacing, chosen) }
+  fly_per_frame(jump, pacing, chosen)
 }
 
-fn fly_per_frame(jump: Jump, pacing: Pacing, check: Check) -> Run {
-  claim ends_when_down(result.states, jump) and is_paced_by(result, pacing)
-  claim is_flagged_truly(result.states, jump.scene(), check)
-  claim follows_pacing(result, jump.scene(), pacing, check)
+fn fly_per_frame(jump: Jump, pacing: Pacing, check: Check) -> Flight {
+  claim ends_when_down(result.run.states, jump) and is_paced_by(result.run, pacing)
+  claim is_flagged_truly(result.run.states, jump.scene(), check)
+  claim result.books is none and follows_pacing(result.run, jump.scene(), pacing, check)
 
   scene = jump.scene()
   var states: List<State> = [scene.first_state()]
+  var boundaries: List<Time> = [0], cut = 0
   while not is_down(jump, scene, states[states.size - 1]) {
     invariant is_in_flight(states, jump) and is_flagged_truly(states, scene, check)
+    invariant boundaries.size == states.size and boundaries[0] == 0
     invariant every n in 1..states.size {
-      states[n] == scene.update(states[n - 1], pacing.length(n - 1), check)
-        and states[n].time == states[n - 1].time + pacing.length(n - 1)
+      states[n] == scene.update(states[n - 1], pacing.capped(n - 1), check)
+        and boundaries[n] == boundaries[n - 1] + pacing.length(n - 1)
     }
 
     invariant every later in 0..states.size {
-      every earlier in 0..later { states[earlier].time < states[later].time }
+      every earlier in 0..later { boundaries[earlier] < boundaries[later] }
     }
 
     frame = states.size - 1
-    states.push(scene.update(states[frame], pacing.length(frame), check))
+    states.push(scene.update(states[frame], pacing.capped(frame), check))
+    boundaries.push(boundaries[frame] + pacing.length(frame))
+    cut += pacing.length(frame) - pacing.capped(frame)
   }
 
   pictures = List.filled_by(states.size, i => {
-    Picture { time: states[i].time, at: states[i].at, updates: i }
+    Picture { time: boundaries[i], at: states[i].at, updates: i }
   })
 
-  Run(states, pictures)
+  Flight { run: Run(states, pictures), cut }
 }
 
 fn fly_fixed(jump: Jump, pacing: Pacing, check: Check, is_blended: Bool) -> Flight {
   claim ends_when_down(result.run.states, jump) and is_paced_by(result.run, pacing)
   claim is_flagged_truly(result.run.states, jump.scene(), check)
   claim is_stepped(result.run.states, jump.scene(), stepping.step, check)
-  claim result.books is some(books) and follows_books(result.run, books, is_blended)
+  claim result.books is some(books) and follows_books(result.run, books, pacing, is_blended)
 
   scene = jump.scene()
   var ledger = Ledger(stepping)
   var states: List<State> = [scene.first_state()]
-  var pictures = List<Picture>()
+  var pictures = List<Picture>(), cut = 0
   while not is_down(jump, scene, states[states.size - 1]) {
     // The states are the flight so far. They keep up with the books until she's down.
     invariant is_in_flight(states, jump) and is_flagged_truly(states, scene, check)
     invariant is_stepped(states, scene, stepping.step, check)
     invariant ledger.stepping == stepping and states.size <= ledger.steps + 1
     invariant states.size == ledger.steps + 1 or is_down(jump, scene, states[states.size - 1])
-    invariant leads_up_to(pictures, ledger, pacing)
+    invariant leads_up_to(pictures, ledger, cut, pacing)
     invariant pictures.is_empty()
       or not is_down(jump, scene, states[pictures[pictures.size - 1].updates])
-    invariant every picture in pictures { is_placed(picture, states, stepping.step, is_blended) }
+    invariant every i, picture in pictures {
+      is_placed_by(pacing.game_time(i), picture, states, stepping.step, is_blended)
+    }
 
     frame = pictures.size
-    pictures.push(picture_of(states, ledger, is_blended))
-    _ = ledger.enter(pacing.length(frame))
+    pictures.push(Picture { ..picture_of(states, ledger, is_blended), time: ledger.elapsed + cut })
+    _ = ledger.enter(pacing.capped(frame))
+    cut += pacing.length(frame) - pacing.capped(frame)
     step_until_down(edit states, jump, scene, check, ledger.steps)
   }
 
   // This one isn't blended, or it would leave her in the air for good.
   last = states.size - 1
-  pictures.push(Picture { time: ledger.elapsed, at: states[last].at, updates: last })
-  Flight { run: Run(states, pictures), books: ledger }
+  pictures.push(Picture { time: ledger.elapsed + cut, at: states[last].at, updates: last })
+  Flight { run: Run(states, pictures), cut, books: ledger }
 }
 
 // The pictures are those of each boundary before the one that the ledger has got to.
-spec fn leads_up_to(pictures: [Picture], ledger: Ledger, pacing: Pacing) -> Bool {
-  if pictures.is_empty() { return ledger.elapsed == 0 and ledger.steps == 0 }
+spec fn leads_up_to(pictures: [Picture], ledger: Ledger, cut: Time, pacing: Pacing) -> Bool {
+  if pictures.is_empty() {
+    return ledger.elapsed == 0 and ledger.steps == 0 and cut == 0
+  }
+
   last = pictures[pictures.size - 1]
   pictures[0].time == 0
     and pictures[0].updates == 0
-    and ledger.elapsed == last.time + pacing.length(pictures.size - 1)
-    and ledger.steps == last.updates + steps_between(stepping, last.time, ledger.elapsed)
+    and ledger.elapsed == pacing.game_time(pictures.size)
+    and ledger.elapsed + cut == last.time + pacing.length(pictures.size - 1)
+    and ledger.steps == last.updates + pacing.steps_in(pictures.size - 1)
     and every i in 1..pictures.size {
       pictures[i].time == pictures[i - 1].time + pacing.length(i - 1)
-        and pictures[i].updates - pictures[i - 1].updates
-          == steps_between(stepping, pictures[i - 1].time, pictures[i].time)
+        and pictures[i].updates - pictures[i - 1].updates == pacing.steps_in(i - 1)
     }
     and every later in 0..pictures.size {
       every earlier in 0..later { pictures[earlier].time < pictures[later].time }

@@ -50,3 +50,35 @@ test "blending draws her a step behind, but the last picture has her where she l
   expect run.picture_at(2 * second).at == run.last_state().at
   expect run.last_state().at.y == jumps.ledge.top
 }
+
+fn with_cap(pacing: Pacing, milliseconds: Int) -> Pacing {
+  Pacing { ..pacing, cap: milliseconds * millisecond }
+}
+
+test "the game takes a frame to be no longer than the cap, but its picture waits for all of it" {
+  capped = fly(jumps.usual, [], with_cap(long_frame(50, 1, 250), 50))
+  expect capped.run.states == fly(jumps.usual, [], long_frame(50, 1, 50)).run.states
+  expect capped.run.pictures[..4].map(picture => picture.time) == [0, 200, 2700, 2900]
+  expect capped.dropped() == 200 * millisecond
+}
+
+test "a cap shortens steady frames too, whichever cures are on" {
+  cure_sets: List<List<Cure>> = [[], [:sweeping], [:fixed_steps], Cure.all]
+  for cures in cure_sets {
+    slow = fly(jumps.usual, cures, with_cap(Pacing { rate: 10 }, 25))
+    fast = fly(jumps.usual, cures, Pacing { rate: 40 })
+    expect slow.run.states == fast.run.states and slow.books == fast.books
+    expect slow.run.pictures
+      == fast.run.pictures.map(picture => Picture { ..picture, time: 4 * picture.time })
+    expect slow.dropped() == 3 * fast.duration()
+  }
+}
+
+// Of 250 ms, a cap of 150 cuts 100. That leaves seven steps, of which the limit drops two.
+test "with fixed steps, what the cap cuts is dropped along with the steps that can't be run" {
+  dropped = [250, 249, 150, 50].map(cap => {
+    fly(jumps.usual, [:fixed_steps], with_cap(long_frame(60, 0, 250), cap)).dropped()
+  })
+
+  expect dropped == [1400, 1410, 1400, 2000]
+}

@@ -117,12 +117,23 @@ pub spec fn is_paced(run: Run, frames: Frames, stepping: Stepping) -> Bool {
 // A picture is at its latest state. If it's blended, it's between that and the state before, as
 // far as the clock has got into the next step.
 pub spec fn is_placed(picture: Picture, states: [State], step: Time, is_blended: Bool) -> Bool {
+  is_placed_by(picture.time, picture, states, step, is_blended)
+}
+
+// It's the game's clock that counts, which a cap on frames puts behind the picture's own time.
+pub spec fn is_placed_by(
+  clock: Time,
+  picture: Picture,
+  states: [State],
+  step: Time,
+  is_blended: Bool,
+) -> Bool {
   if not 0 <= picture.updates < states.size { return false }
   latest = states[picture.updates].at
   if not is_blended or picture.updates == 0 { return picture.at == latest }
   previous = states[picture.updates - 1].at
-  is_part_way(picture.at.x, previous.x, latest.x, picture.time % step, step)
-    and is_part_way(picture.at.y, previous.y, latest.y, picture.time % step, step)
+  is_part_way(picture.at.x, previous.x, latest.x, clock % step, step)
+    and is_part_way(picture.at.y, previous.y, latest.y, clock % step, step)
 }
 
 // It's off by less than the smallest Length, and never outside the two.

@@ -32,7 +32,7 @@ fn sure_from(rate: Int) -> Text { "Lands at every steady rate from {rate} to 144
 test "it opens on figure 1's jump, which either cure would save" {
   tab = open_still()
   expect Field.all.map(field => tab.value(field.label))
-    == ["6", "8.8", "20", "355", "155", "30", "60", "80"]
+    == ["6", "8.8", "20", "355", "155", "30", "60", "80", "500"]
   expect tab.count(css("#own [role=switch]")) == 3 and tab.count(css("#own :checked")) == 0
   expect totals(tab) == ["Lands on the ledge", "Lands in 36 of 37 tries", sure_from(39)]
   expect advice(tab) == "Ask for fixed steps or swept checks"
@@ -110,6 +110,23 @@ test "the longest frame's range follows the rate, and each bad entry has its own
     "Run speed must be from 1 to 15 m/s, in tenths.",
     "Distance to the ledge must be from 50 to 3000 cm, in whole numbers.",
   ]
+}
+
+const cap = Field.cap.label
+
+test "the cap comes last, and a bad one is refused like any other entry" {
+  tab = open_still()
+  expect tab.texts(css("#own .entry label"))[7..] == ["Longest frame", "Engine's cap on a frame"]
+  for entry in ["19", "501", "33.3", ""] {
+    tab.type(cap, entry)
+    expect messages(tab) == ["Engine's cap on a frame must be from 20 to 500 ms, in whole numbers."]
+    expect tab.count(css("#own :is(.verdict, svg, button)")) == 0
+    expect tab.is_focused(cap) and tab.value(cap) == entry
+  }
+
+  tab.type(cap, "20")
+  expect messages(tab) == [] and totals(tab)[1] == "Lands in 37 of 37 tries"
+  expect tab.value("Longest frame") == "80"
 }
 
 test "the row has each try's verdict, and the first that doesn't land is chosen" {
@@ -362,7 +379,7 @@ test "a copied link opens at the figure, with the same numbers, switches and try
     tab.resize(width, height)
     tab.visit(address)
     wait(200ms)
-    expect is_in_view(tab) and entries(tab) == "5 6.3 9.8 450 150 20 30 120"
+    expect is_in_view(tab) and entries(tab) == "5 6.3 9.8 450 150 20 30 120 500"
     expect Cure.all.map(cure => tab.is_checked(css("#own [name={cure.name}]")))
       == [false, true, false]
     expect choice(tab) == "Try 5 of 28: Lands on the ledge" and messages(tab) == []
@@ -382,7 +399,8 @@ test "a bad link says so and opens the first case, and a good one replaces it ev
   for each in [tab, open_tab(bad), open_tab("/#case?run=%")] {
     expect each.has_text(css("#own [role=alert]"), "That link couldn't be read")
       and is_in_view(each)
-    expect entries(each) == "6 8.8 20 355 155 30 60 80" and each.count(css("#own :checked")) == 0
+    expect entries(each) == "6 8.8 20 355 155 30 60 80 500"
+      and each.count(css("#own :checked")) == 0
     expect choice(each) == "Try 37 of 37: Goes through the ledge"
   }
 
@@ -390,7 +408,7 @@ test "a bad link says so and opens the first case, and a good one replaces it ev
     tab.type("Gravity", "30")
     expect messages(tab) == [] and tab.is_focused("Gravity")
     tab.visit(address)
-    expect messages(tab) == [] and entries(tab) == "5 6.3 9.8 450 150 20 30 120"
+    expect messages(tab) == [] and entries(tab) == "5 6.3 9.8 450 150 20 30 120 500"
   }
 }
 

@@ -8,6 +8,10 @@ pub data Link { numbers: Numbers, chosen: List<Cure>, shown: Int }
 
 const prefix = "case"
 
+// Links that were copied before there was a cap are in people's bug reports. They get this one,
+// which changes no frame.
+const older_links_cap = "cap=500"
+
 // Any other fragment is no business of figure 9's.
 pub fn is_link(fragment: Str) -> Bool { fragment.starts_with(prefix) }
 
@@ -18,7 +22,8 @@ pub fn Link.fragment(self) -> Text {
   "{prefix}?{numbers.join("&")}&try={@shown + 1}&{switches.join("&")}"
 }
 
-// This is none unless the fragment has each part just once, and nothing else.
+// This is none unless the fragment has each part just once, and nothing else. Only the cap may
+// be missing.
 pub fn Link.read(fragment: Str) -> Link? {
   // No link opens on a try that doesn't exist, or on switches that the reader couldn't have set.
   claim if result is some(link) {
@@ -26,7 +31,8 @@ pub fn Link.read(fragment: Str) -> Link? {
       and (link.chosen.has(:fixed_steps) or not link.chosen.has(:blending))
   }
 
-  parts = (try fragment.strip_prefix("{prefix}?")).split('&').list()
+  var parts = (try fragment.strip_prefix("{prefix}?")).split('&').list()
+  if value_of(parts, Field.cap.name) is none { parts.push(older_links_cap) }
   if parts.size != Field.all.size + 1 + Cure.all.size { return none }
 
   var entries = entered.first_entries()

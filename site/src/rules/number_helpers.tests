@@ -1,9 +1,12 @@
 // Ways for tests to make a designer's numbers.
 import ./numbers { Field, Number, Numbers }
 
-// The numbers are in the fields' order.
+// The numbers are in the fields' order. If there's no cap, it stays as the figure opens.
 pub fn case(line: Str) -> Numbers {
-  Numbers.read(line.words().list().map(word => Text(word))) else panic("{line} doesn't read")
+  var entries = numbers.first_entries()
+  for i, word in line.words().list() { entries[i] = word }
+
+  Numbers.read(entries) else panic("{line} doesn't read")
 }
 
 pub type Place = Int where 0 <= it <= 100

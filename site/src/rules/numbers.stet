@@ -1,4 +1,5 @@
-// The eight numbers that a designer types in, and the jump that they describe.
+// The nine numbers that a designer types in, and the jump that they describe.
+import ./flight { Cap }
 import ./frames { Rate }
 import ./geometry { Solid }
 import ./jump { Jump }
@@ -17,6 +18,7 @@ pub table Field | label: Str | unit: Str | has_tenths: Bool | least: Number | mo
   thickness | "Thickness of ledge and floor" | "cm"   | false | 1  | 100  | 30
   rate      | "Player's frame rate"          | "fps"  | false | 10 | 144  | 60
   longest   | "Longest frame"                | "ms"   | false | 6  | 500  | 80
+  cap       | "Engine's cap on a frame"      | "ms"   | false | 20 | 500  | 500
 }
 
 // What has been typed, with an entry for each field, in their order.
@@ -77,6 +79,7 @@ pub fn Numbers.get(self, field: Field) -> Number { @values[Int(field)] }
 pub fn Numbers.entries(self) -> Entries { @values.map(shown) }
 pub fn Numbers.rate(self) -> Rate { whole(@get(:rate)) }
 pub fn Numbers.long_frame(self) -> Time { whole(@get(:longest)) * millisecond }
+pub fn Numbers.cap(self) -> Cap { whole(@get(:cap)) * millisecond }
 
 // No flight gets this far, so the floor and the ledge may as well never end. The longest is in the
 // air for 3.75 s and a frame, at 15 m/s.

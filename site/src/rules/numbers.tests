@@ -7,9 +7,10 @@ fn with_entry(field: Field, entry: Str) -> Entries {
 fn is_read(field: Field, entry: Str) -> Bool { Numbers.read(with_entry(field, entry)) is not none }
 
 test "the first numbers are figure 1's jump, but for where its floor and ledge end" {
-  expect first_entries() == ["6", "8.8", "20", "355", "155", "30", "60", "80"]
+  expect first_entries() == ["6", "8.8", "20", "355", "155", "30", "60", "80", "500"]
   numbers = Numbers.read(first_entries()) else panic("the first entries read")
   expect numbers.rate() == 60 and numbers.long_frame() == 80 * millisecond
+  expect numbers.cap() == 500 * millisecond
   expect numbers.jump() == Jump {
     ..jump.usual,
     floor: Solid { ..jump.floor, right: far_end },
@@ -27,6 +28,7 @@ test "each field takes both ends of its range, and nothing beyond or between its
     (:thickness, "1 100", "0 101 1.5"),
     (:rate, "13 144", "9 145 59.9"),
     (:longest, "16 500", "15 501 16.7"),
+    (:cap, "20 500", "19 501 33.3"),
   ] {
     for entry in taken.words() { expect is_read(field, entry) }
     for entry in refused.words() { expect not is_read(field, entry) }

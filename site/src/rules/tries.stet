@@ -8,12 +8,12 @@ import ./machines { fastest_rate, slowest_rate }
 import ./numbers as entered { Numbers }
 
 fn fly_steadily(numbers: Numbers, cures: [Cure], rate: Rate) -> Flight {
-  fly(numbers.jump(), cures, Pacing { rate })
+  fly(numbers.jump(), cures, Pacing { rate, cap: numbers.cap() })
 }
 
 pub fn fly_try(numbers: Numbers, cures: [Cure], frame: Int) -> Flight {
   long = LongFrame { frame, length: numbers.long_frame() }
-  fly(numbers.jump(), cures, Pacing { rate: numbers.rate(), long })
+  fly(numbers.jump(), cures, Pacing { rate: numbers.rate(), long, cap: numbers.cap() })
 }
 
 pub fn steady_outcome(numbers: Numbers, cures: [Cure], rate: Rate) -> Outcome {

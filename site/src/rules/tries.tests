@@ -1,4 +1,5 @@
 import ./frames { Frames }
+import ./game_loop { Picture }
 import ./number_helpers { Place, case, case_at }
 import ./units { Time, millisecond, second }
 
@@ -60,11 +61,33 @@ test "a jump under real gravity, and one that takes 486 frames" {
   expect outcomes(case("8 15 8 2000 500 10 144 500"), [:sweeping]) == times(486, :landed)
 }
 
+test "a cap under 72 ms saves figure 1's jump, and leaves the other machines as they were" {
+  for (cap, last, advice) in [
+    (80, Outcome.through_ledge, Advice.either),
+    (72, :through_ledge, :either),
+    (71, :landed, :no_cure),
+  ] {
+    numbers = case("6 8.8 20 355 155 30 60 80 {cap}")
+    expect outcomes(numbers, []) == times(36, :landed) + [last]
+    expect advise(numbers) == advice and lowest_sure_rate(numbers, []) == 39
+  }
+}
+
+test "a frame of 250 ms needs fixed steps under a cap of 100 ms, and no cure under one of 50" {
+  loose = case("6 8.8 20 355 155 30 60 250 100")
+  expect outcomes(loose, []) == times(34, :missed) + times(3, :through_ledge)
+  expect outcomes(loose, [:sweeping]) == times(34, :missed) + times(3, :landed)
+  expect advise(loose) == :fixed_steps
+
+  tight = case("6 8.8 20 355 155 30 60 250 50")
+  expect outcomes(tight, []) == times(37, :landed) and advise(tight) == :no_cure
+}
+
 const cure_sets: List<List<Cure>> = [[], [:sweeping], [:fixed_steps], Cure.all]
 
 test "at every corner of the ranges, she comes down well short of the floor's far end" {
-  for corner in 0..256 {
-    numbers = case_at(List.filled_by(8, bit => 100 * ((corner >> bit) & 1)))
+  for corner in 0..512 {
+    numbers = case_at(List.filled_by(9, bit => 100 * ((corner >> bit) & 1)))
     for chosen in cure_sets {
       last = count(numbers, chosen) - 1
       for frame in [0, last / 2, last] {
@@ -77,16 +100,20 @@ test "at every corner of the ranges, she comes down well short of the floor's fa
   }
 }
 
-test "any try is what the essay's own loops make of its frames, until she's down" (
-  places: [Place; 8],
+test "any try is what the essay's own loops make of its capped frames, until she's down" (
+  places: [Place; 9],
   when: Place,
 ) {
   numbers = case_at(places.map(place => Int(place)))
   (scene, floor) = (numbers.jump().scene(), numbers.jump().floor)
+  cap = numbers.get(:cap).units / 10 * millisecond
   for chosen in cure_sets {
     frame = (count(numbers, chosen) - 1) * when / 100
-    var lengths = Frames.steady(numbers.rate(), 5 * second).lengths()
-    lengths[frame] = numbers.long_frame()
+    var waits = Frames.steady(numbers.rate(), 30 * second).lengths()
+    waits[frame] = numbers.long_frame()
+    var lengths = List<Time>()
+    while lengths.sum() < 5 * second { lengths.push(min(waits[lengths.size], cap)) }
+
     whole = cures.run_with(chosen, scene, frames_of(lengths))
     down = whole.states[1..].find_where(state => {
       scene.is_standing(state.at) or state.at.y <= floor.bottom
@@ -96,7 +123,10 @@ test "any try is what the essay's own loops make of its frames, until she's down
     frames_before = whole.pictures.count(picture => picture.updates <= down)
     expect flown.run.states == whole.states[..down + 2]
     expect flown.frame_count() == frames_before and frame < frames_before
-    expect flown.run.pictures[..frames_before] == whole.pictures[..frames_before]
+    expect flown.duration() == waits[..frames_before].sum()
+    for i, picture in whole.pictures[..frames_before] {
+      expect flown.run.pictures[i] == Picture { ..picture, time: waits[..i].sum() }
+    }
   }
 }
 

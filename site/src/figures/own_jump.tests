@@ -129,6 +129,55 @@ test "the cap comes last, and a bad one is refused like any other entry" {
   expect tab.value("Longest frame") == "80"
 }
 
+test "the totals, the chosen try and the advice follow the cap" {
+  tab = open_still()
+  for entry in ["500", "80", "72"] {
+    tab.type(cap, entry)
+    expect totals(tab)[1..] == ["Lands in 36 of 37 tries", sure_from(39)]
+    expect choice(tab).starts_with("Try 37 of")
+    expect advice(tab) == "Ask for fixed steps or swept checks"
+  }
+
+  tab.type(cap, "71")
+  expect totals(tab)[1..] == ["Lands in 37 of 37 tries", sure_from(39)]
+  expect choice(tab).starts_with("Try 1 of") and advice(tab) == "No cure is needed"
+
+  type_all(tab, "6 8.8 20 355 155 30 60 250 100")
+  expect totals(tab)[1] == "Lands in 0 of 37 tries" and advice(tab) == "Ask for fixed steps"
+  expect tab.texts(css("#own .legend li")) == ["Misses the ledge", "Goes through the ledge"]
+  flip(tab, :sweeping)
+  expect totals(tab)[1] == "Lands in 3 of 37 tries"
+  flip(tab, :sweeping)
+  tab.type(cap, "50")
+  expect totals(tab)[1] == "Lands in 37 of 37 tries" and advice(tab) == "No cure is needed"
+}
+
+test "the cap reaches the steady run and the other machines, but doesn't hurry the playback" {
+  tab = open_still()
+  type_all(tab, "6 8.8 20 355 155 30 15 80 33")
+  expect totals(tab)[..2] == ["Misses the ledge", "Lands in 0 of 26 tries"]
+  expect advice(tab) == "Ask for fixed steps"
+  tab.type(cap, "25")
+  expect totals(tab) == ["Lands on the ledge", "Lands in 24 of 24 tries", sure_from(10)]
+  expect advice(tab) == "No cure is needed"
+  expect choice(tab).starts_with("Try 1 of") and tab.texts(css("#own .time")) == ["1.61 s"]
+
+  // She waits out the 80 ms, and then moves as far as 25 ms takes her.
+  for (time, along) in [("750", 0), ("800", 15)] {
+    tab.type(css("#own [aria-label=Time]"), time)
+    expect pip_in(tab, "#own").0 == along
+  }
+}
+
+test "under a cap, a thin ledge needs only swept checks" {
+  tab = open_still()
+  type_all(tab, "6 8.8 20 355 155 5 60 100")
+  expect advice(tab) == "Ask for fixed steps and swept checks"
+  tab.type(cap, "33")
+  expect totals(tab)[1] == "Lands in 36 of 37 tries" and advice(tab) == "Ask for swept checks"
+  expect choice(tab) == "Try 37 of 37: Goes through the ledge" and tab.count(css("#own .skip")) == 1
+}
+
 test "the row has each try's verdict, and the first that doesn't land is chosen" {
   tab = open_still()
   expect choice(tab) == "Try 37 of 37: Goes through the ledge"
@@ -189,6 +238,9 @@ test "any change to the case chooses afresh, even one that's then undone" {
   tab.press_in(row, "left")
   tab.type("Longest frame", "81")
   tab.type("Longest frame", "80")
+  expect choice(tab).starts_with("Try 37 of")
+  tab.press_in(row, "left")
+  tab.type(cap, "499")
   expect choice(tab).starts_with("Try 37 of")
   for cure in [Cure.sweeping, :fixed_steps, :blending] {
     tab.press_in(row, "end")
@@ -356,6 +408,14 @@ fn entries(tab: BrowserTab) -> Text { Field.all.map(field => tab.value(field.lab
 fn is_in_view(tab: BrowserTab) -> Bool { -1.0 <= tab.bounding_box(css("#own")).y < 100.0 }
 
 // Gives the link's path and fragment.
+fn copied_link(tab: BrowserTab) -> Text {
+  tab.click("Copy link")
+  expect tab.is_visible("Link copied")
+  address = tab.copied() else panic("nothing was copied")
+  expect address.starts_with("http") and address.contains("/#")
+  "/#{address.cut('#').1 else ""}"
+}
+
 fn copy_real_gravity(tab: BrowserTab) -> Text {
   type_all(tab, "5 6.3 9.8 450 150 20 30 120")
   expect totals(tab)[1..] == ["Lands in 26 of 28 tries", sure_from(23)]
@@ -364,11 +424,7 @@ fn copy_real_gravity(tab: BrowserTab) -> Text {
   expect totals(tab)[1] == "Lands in 28 of 28 tries"
   for _ in 1..5 { tab.click("Next try") }
 
-  tab.click("Copy link")
-  expect tab.is_visible("Link copied")
-  address = tab.copied() else panic("nothing was copied")
-  expect address.starts_with("http") and address.contains("/#")
-  "/#{address.cut('#').1 else ""}"
+  copied_link(tab)
 }
 
 test "a copied link opens at the figure, with the same numbers, switches and try" {
@@ -387,6 +443,12 @@ test "a copied link opens at the figure, with the same numbers, switches and try
   }
 }
 
+fn expect_unread(tab: BrowserTab) {
+  expect tab.has_text(css("#own [role=alert]"), "That link couldn't be read") and is_in_view(tab)
+  expect entries(tab) == "6 8.8 20 355 155 30 60 80 500" and tab.count(css("#own :checked")) == 0
+  expect choice(tab) == "Try 37 of 37: Goes through the ledge"
+}
+
 test "a bad link says so and opens the first case, and a good one replaces it every time" {
   set_time_limit(120s)
   tab = open_still()
@@ -396,13 +458,7 @@ test "a bad link says so and opens the first case, and a good one replaces it ev
 
   bad = address.replace("gravity=9.8", "gravity=0")
   tab.visit(bad)
-  for each in [tab, open_tab(bad), open_tab("/#case?run=%")] {
-    expect each.has_text(css("#own [role=alert]"), "That link couldn't be read")
-      and is_in_view(each)
-    expect entries(each) == "6 8.8 20 355 155 30 60 80 500"
-      and each.count(css("#own :checked")) == 0
-    expect choice(each) == "Try 37 of 37: Goes through the ledge"
-  }
+  for each in [tab, open_tab(bad), open_tab("/#case?run=%")] { expect_unread(each) }
 
   for _ in 0..2 {
     tab.type("Gravity", "30")
@@ -410,6 +466,38 @@ test "a bad link says so and opens the first case, and a good one replaces it ev
     tab.visit(address)
     expect messages(tab) == [] and entries(tab) == "5 6.3 9.8 450 150 20 30 120 500"
   }
+}
+
+test "a copied link carries the cap, and a bad cap makes a bad link" {
+  set_time_limit(120s)
+  tab = open_still()
+  type_all(tab, "5 6.3 9.8 450 150 20 30 120 100")
+  expect totals(tab)[1] == "Lands in 27 of 28 tries"
+  expect choice(tab) == "Try 28 of 28: Goes through the ledge"
+  point_at_try(tab, 5)
+  tab.pointer_down()
+  tab.pointer_up()
+  address = copied_link(tab)
+
+  fresh = open_tab(address)
+  expect entries(fresh) == "5 6.3 9.8 450 150 20 30 120 100" and messages(fresh) == []
+  expect totals(fresh)[1] == "Lands in 27 of 28 tries" and choice(fresh).starts_with("Try 5 of")
+  expect_unread(open_tab(address.replace("cap=100", "cap=19")))
+}
+
+test "a link from before the cap opens with one of 500 ms, whatever had been typed" {
+  set_time_limit(120s)
+  older = "/#case?run=5&jump=6.3&gravity=9.8&distance=450&height=150&thickness=20&rate=30"
+    + "&longest=120&try=5&fixed_steps=off&sweeping=off&blending=off"
+  used = open_still()
+  used.type(cap, "50")
+  used.visit(older)
+  for tab in [used, open_tab(older)] {
+    expect entries(tab) == "5 6.3 9.8 450 150 20 30 120 500" and messages(tab) == []
+    expect totals(tab)[1] == "Lands in 26 of 28 tries" and choice(tab).starts_with("Try 5 of")
+  }
+
+  expect_unread(open_tab(older.replace("&gravity=9.8", "")))
 }
 
 test "an address that isn't a link to a case is left alone" {

@@ -86,8 +86,8 @@ pub view OwnJump() {
           <Transport clock={@clock}/>
           <TryRow tried={@tried} shown={@shown} on.choose={@picked = value}>
             <span class="verdict tone-{tone_of(@tried[@shown]).name}">{@tried[@shown].label}</span>
-            if flight.books is some(books) {
-              <span class="dropped">"Drops {words.milliseconds(books.dropped)}"</span>
+            if flight.books is not none or flight.cut > 0 {
+              <span class="dropped">"Drops {words.milliseconds(flight.dropped())}"</span>
             }
           </TryRow>
           <Totals numbers={numbers} chosen={@chosen} tried={@tried}/>

@@ -322,6 +322,26 @@ test "with fixed steps, a try says how much time it drops" {
   expect totals(tab)[1] == "Lands in 38 of 38 tries" and tab.texts(dropped) == ["Drops 400.0 ms"]
 }
 
+test "the time that the cap cuts off is said to be dropped, with fixed steps or without" {
+  tab = open_still()
+  dropped = css("#own .dropped")
+  type_all(tab, "6 8.8 20 355 155 30 60 250 250")
+  expect tab.texts(dropped) == []
+  tab.type(cap, "50")
+  expect tab.texts(dropped) == ["Drops 200.0 ms"]
+  flip(tab, :fixed_steps)
+  expect tab.texts(dropped) == ["Drops 200.0 ms"]
+
+  // The cap cuts 100 ms, and the limit on steps drops 40 more.
+  tab.type(cap, "150")
+  expect tab.texts(dropped) == ["Drops 140.0 ms"]
+
+  // Each of the 24 frames counts for 25 ms, and they last 1600 - 66.6 + 80 ms in all.
+  flip(tab, :fixed_steps)
+  type_all(tab, "6 8.8 20 355 155 30 15 80 25")
+  expect tab.texts(dropped) == ["Drops 1013.4 ms"]
+}
+
 // Pip is looked at where she starts and where she ends.
 fn expect_whole_jump(tab: BrowserTab) {
   picture = tab.bounding_box(css("#own svg.drawing"))

@@ -114,8 +114,9 @@ test "the longest frame's range follows the rate, and each bad entry has its own
 
 const cap = Field.cap.label
 
-test "the cap comes last, and a bad one is refused like any other entry" {
+test "the cap is explained and comes last, and a bad one is refused like any other entry" {
   tab = open_still()
+  expect tab.has_text(css("main"), "leave it at 500 if your engine has none")
   expect tab.texts(css("#own .entry label"))[7..] == ["Longest frame", "Engine's cap on a frame"]
   for entry in ["19", "501", "33.3", ""] {
     tab.type(cap, entry)
@@ -385,7 +386,7 @@ test "a jump of 486 tries fits a desktop and a phone, and any of its tries can b
   expect totals(tab)[1] == "Lands in 486 of 486 tries"
 }
 
-test "the smallest, the steepest and the flattest jumps fit too" {
+test "the smallest, the steepest, the flattest and the slowest jumps fit too" {
   set_time_limit(120s)
   tab = open_still()
   tab.resize(390, 800)
@@ -394,6 +395,7 @@ test "the smallest, the steepest and the flattest jumps fit too" {
     "1 15 8 3000 1000 1 10 500",
     "15 2 8 50 1000 100 144 6",
     "1 15 60 50 10 1 60 500",
+    "15 15 8 3000 1000 1 10 500 20",
   ] {
     type_all(tab, line)
     tab.press_in(row, "end")
@@ -407,6 +409,17 @@ test "every field has room for its longest entry" {
   for width in [340, 800, 1280] {
     tab.resize(width, 860)
     expect not tab.overflows_horizontally(css("#own .entry input"))
+  }
+}
+
+test "the nine fields fill their rows, and no label is cut off" {
+  tab = open_still()
+  for (width, height, rows) in [(1280, 860, 9), (800, 860, 3), (390, 800, 5)] {
+    tab.resize(width, height)
+    boxes = tab.bounding_boxes(css("#own .entry"))
+    expect boxes.size == 9 and boxes.count(box => box.x == boxes[0].x) == rows
+    expect boxes.all(box => box.x + box.width <= boxes[8].x + boxes[8].width + 1.0)
+    expect not tab.overflows_horizontally(css("html, #own, #own .entry, #own .entry label"))
   }
 }
 

@@ -19,11 +19,12 @@ input { width: 100%; min-width: 0; font: 600 1rem var(--font-code) }
 .bad .input { border-color: var(--bad) }
 
 @media (max-width: 900px) {
-  .fields { grid-template-columns: repeat(4, 1fr) }
+  .fields { grid-template-columns: repeat(3, 1fr) }
   .entry { grid-template: "label" "input" "range" / 100%; row-gap: 0.2rem }
   label { font-size: 0.8rem }
 }
 
-@media (max-width: 780px) {
+@media (max-width: 700px) {
   .fields { grid-template-columns: 1fr 1fr; gap: 0.75rem; padding-inline: 1rem }
+  .entry:last-child:nth-child(odd) { grid-column: 1 / -1 }
 }

@@ -48,7 +48,7 @@ pub view YourOwnJump() {
   <section class="prose">
     <h2>"Now try your own jump"</h2>
     <p>
-      "Type in a jump from your game, and the two numbers that the player gave you. Nobody knows when their long frame came, so the figure tries it in the place of each frame in turn. Then it tells you what to ask the engine team for."
+      "Type in a jump from your game, and the two numbers that the player gave you. Nobody knows when their long frame came, so the figure tries it in the place of each frame in turn. Then it tells you what to ask the engine team for. A cap is the most that an engine lets one frame count for, however long it really took: leave it at 500 if your engine has none."
     </p>
   </section>
 }

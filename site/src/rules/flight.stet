@@ -25,8 +25,9 @@ pub fn Pacing.length(self, frame: Int) -> Time {
 }
 
 // How long the game takes the frame to have been.
-fn Pacing.capped(self, frame: Int) -> Time {
+pub fn Pacing.capped(self, frame: Int) -> Time {
   require frame >= 0
+  claim result == if @cap is some(cap) and @length(frame) > cap { cap } else { @length(frame) }
 
   if @cap is some(cap) { min(@length(frame), cap) } else { @length(frame) }
 }
@@ -86,6 +87,7 @@ spec fn follows_pacing(run: Run, scene: Scene, pacing: Pacing, check: Check) -> 
     and run.states[0] == scene.first_state()
     and every frame in 0..run.states.size - 1 {
       run.states[frame + 1] == scene.update(run.states[frame], pacing.capped(frame), check)
+        and run.states[frame + 1].time == run.states[frame].time + pacing.capped(frame)
     }
     and every i, picture in run.pictures { picture.updates == i and picture.at == run.states[i].at }
 }
@@ -113,10 +115,40 @@ spec fn follows_books(run: Run, books: Ledger, pacing: Pacing, is_blended: Bool)
     }
 }
 
+// All that the player waited is simulated, carried over or dropped. The game is given its share of
+// each frame, and the rest is cut.
+spec fn accounts_for_time(flight: Flight, pacing: Pacing) -> Bool {
+  kept = if flight.books is some(books) {
+    books.steps * stepping.step + books.carried
+  } else {
+    flight.run.states[flight.run.states.size - 1].time
+  }
+
+  flight.duration() == kept + flight.dropped()
+    and flight.duration() == pacing.game_time(flight.frame_count()) + flight.cut
+    and flight.cut >= 0
+}
+
+// Nobody is shown a move that their engine's cap would have prevented. An update is as long as the
+// player's wait or the cap, whichever is less, and no frame runs more steps than the cap can hold.
+pub spec fn keeps_to_cap(flight: Flight, cap: Time) -> Bool {
+  (states, pictures) = (flight.run.states, flight.run.pictures)
+  every frame in 0..flight.frame_count() {
+    (before, after) = (pictures[frame], pictures[frame + 1])
+    if flight.books is none {
+      states[frame + 1].time - states[frame].time == min(after.time - before.time, cap)
+    } else {
+      after.updates - before.updates <= cap.ceil_div(stepping.step)
+    }
+  }
+}
+
 pub fn fly(jump: Jump, cures: [Cure], pacing: Pacing) -> Flight {
   spec check = check_under(cures)
   claim ends_when_down(result.run.states, jump) and is_paced_by(result.run, pacing)
   claim is_flagged_truly(result.run.states, jump.scene(), check)
+  claim accounts_for_time(result, pacing)
+  claim if pacing.cap is some(cap) { keeps_to_cap(result, cap) }
 
   // Each cure is in force if it was chosen, and not otherwise.
   claim (result.books is not none) == cures.has(:fixed_steps)
@@ -136,6 +168,7 @@ fn fly_per_frame(jump: Jump, pacing: Pacing, check: Check) -> Flight {
   claim ends_when_down(result.run.states, jump) and is_paced_by(result.run, pacing)
   claim is_flagged_truly(result.run.states, jump.scene(), check)
   claim result.books is none and follows_pacing(result.run, jump.scene(), pacing, check)
+  claim accounts_for_time(result, pacing)
 
   scene = jump.scene()
   var states: List<State> = [scene.first_state()]
@@ -143,8 +176,11 @@ fn fly_per_frame(jump: Jump, pacing: Pacing, check: Check) -> Flight {
   while not is_down(jump, scene, states[states.size - 1]) {
     invariant is_in_flight(states, jump) and is_flagged_truly(states, scene, check)
     invariant boundaries.size == states.size and boundaries[0] == 0
+    invariant states[states.size - 1].time == pacing.game_time(states.size - 1)
+    invariant cut >= 0 and boundaries[states.size - 1] == states[states.size - 1].time + cut
     invariant every n in 1..states.size {
       states[n] == scene.update(states[n - 1], pacing.capped(n - 1), check)
+        and states[n].time == states[n - 1].time + pacing.capped(n - 1)
         and boundaries[n] == boundaries[n - 1] + pacing.length(n - 1)
     }
 
@@ -170,6 +206,7 @@ fn fly_fixed(jump: Jump, pacing: Pacing, check: Check, is_blended: Bool) -> Flig
   claim is_flagged_truly(result.run.states, jump.scene(), check)
   claim is_stepped(result.run.states, jump.scene(), stepping.step, check)
   claim result.books is some(books) and follows_books(result.run, books, pacing, is_blended)
+  claim accounts_for_time(result, pacing)
 
   scene = jump.scene()
   var ledger = Ledger(stepping)

@@ -1,19 +1,32 @@
 // Nobody knows when a player's long frame came, so it's tried in the place of each frame in turn.
 // Here the tries count from 0, as the frames do.
 import ./cures { Cure }
-import ./flight { Flight, LongFrame, Pacing, fly }
+import ./flight { Flight, LongFrame, Pacing, fly, keeps_to_cap }
 import ./frames { Rate }
 import ./jump { Outcome }
 import ./machines { fastest_rate, slowest_rate }
 import ./numbers as entered { Numbers }
 
 fn fly_steadily(numbers: Numbers, cures: [Cure], rate: Rate) -> Flight {
+  claim keeps_to_cap(result, numbers.cap())
+
   fly(numbers.jump(), cures, Pacing { rate, cap: numbers.cap() })
 }
 
 pub fn fly_try(numbers: Numbers, cures: [Cure], frame: Int) -> Flight {
+  claim keeps_to_cap(result, numbers.cap())
+
   long = LongFrame { frame, length: numbers.long_frame() }
   fly(numbers.jump(), cures, Pacing { rate: numbers.rate(), long, cap: numbers.cap() })
+}
+
+// A cap of 500 ms changes no frame, long or steady, at any rate that the figure tries.
+pub proof fn widest_cap_changes_no_frame(numbers: Numbers, pacing: Pacing, frame: Int) {
+  require numbers.get(:cap) == 500 and pacing.cap == numbers.cap()
+  require pacing.rate >= slowest_rate and frame >= 0
+  require if pacing.long is some(long) { long.length == numbers.long_frame() }
+
+  claim pacing.capped(frame) == pacing.length(frame)
 }
 
 pub fn steady_outcome(numbers: Numbers, cures: [Cure], rate: Rate) -> Outcome {

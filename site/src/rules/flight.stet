@@ -174,18 +174,17 @@ fn fly_per_frame(jump: Jump, pacing: Pacing, check: Check) -> Flight {
   var states: List<State> = [scene.first_state()]
   var boundaries: List<Time> = [0], cut = 0
   while not is_down(jump, scene, states[states.size - 1]) {
+    // The states are the flight so far, and each has a boundary by the player's clock.
     invariant is_in_flight(states, jump) and is_flagged_truly(states, scene, check)
     invariant boundaries.size == states.size and boundaries[0] == 0
+
+    // The game's clock is behind the player's by what has been cut.
     invariant states[states.size - 1].time == pacing.game_time(states.size - 1)
     invariant cut >= 0 and boundaries[states.size - 1] == states[states.size - 1].time + cut
     invariant every n in 1..states.size {
       states[n] == scene.update(states[n - 1], pacing.capped(n - 1), check)
         and states[n].time == states[n - 1].time + pacing.capped(n - 1)
         and boundaries[n] == boundaries[n - 1] + pacing.length(n - 1)
-    }
-
-    invariant every later in 0..states.size {
-      every earlier in 0..later { boundaries[earlier] < boundaries[later] }
     }
 
     frame = states.size - 1

@@ -29,7 +29,8 @@ pub fn Pacing.capped(self, frame: Int) -> Time {
   require frame >= 0
   claim result == if @cap is some(cap) and @length(frame) > cap { cap } else { @length(frame) }
 
-  if @cap is some(cap) { min(@length(frame), cap) } else { @length(frame) }
+  length = @length(frame)
+  if @cap is some(cap) { min(length, cap) } else { length }
 }
 
 // The game's clock, after this many frames.
@@ -188,9 +189,10 @@ fn fly_per_frame(jump: Jump, pacing: Pacing, check: Check) -> Flight {
     }
 
     frame = states.size - 1
-    states.push(scene.update(states[frame], pacing.capped(frame), check))
-    boundaries.push(boundaries[frame] + pacing.length(frame))
-    cut += pacing.length(frame) - pacing.capped(frame)
+    (waited, given) = (pacing.length(frame), pacing.capped(frame))
+    states.push(scene.update(states[frame], given, check))
+    boundaries.push(boundaries[frame] + waited)
+    cut += waited - given
   }
 
   pictures = List.filled_by(states.size, i => {
@@ -224,10 +226,10 @@ fn fly_fixed(jump: Jump, pacing: Pacing, check: Check, is_blended: Bool) -> Flig
       is_placed_by(pacing.game_time(i), picture, states, stepping.step, is_blended)
     }
 
-    frame = pictures.size
+    (waited, given) = (pacing.length(pictures.size), pacing.capped(pictures.size))
     pictures.push(Picture { ..picture_of(states, ledger, is_blended), time: ledger.elapsed + cut })
-    _ = ledger.enter(pacing.capped(frame))
-    cut += pacing.length(frame) - pacing.capped(frame)
+    _ = ledger.enter(given)
+    cut += waited - given
     step_until_down(edit states, jump, scene, check, ledger.steps)
   }
 

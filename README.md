@@ -38,14 +38,14 @@ The proofs are about the engine in site/src/rules, and cover every call that ret
 - for any two sets of frames, whatever their step limits, and with blending on or off (`same_state_at_any_frame_rate`);
 - that with fixed steps on in figures 5 and 8, the four machines have the very same states from first to last (`trials_with`, `Problem.trials`);
 - that in figure 7 each machine has the same states as the reader's own frames, as far as both get (`same_state_on_every_machine`). Finding the frame and the state for a row of the table is only tested;
-- that in figure 9 every try, at every rate, has the very same states from first to last, however much time is dropped (`same_states_in_every_try`).
+- that in figure 9 every try, at every rate and under any cap, has the very same states from first to last, however much time is dropped (`same_states_in_every_try`).
 
 **Elapsed time is always simulated, carried over or dropped.** It's proved:
 
 - that the three add up to the frames' time at every boundary, that less than a step is ever carried, and that only whole steps are dropped, by a frame that has run all the steps it may (`Ledger`);
 - that each frame runs one step for each that ends during it, up to the limit, that a run takes just as many steps as its books say, and that no time is lost if every frame fits within the limit (`run_fixed`);
 - that figure 6's row of steps adds up to the books at every boundary, with each frame's simulated steps before its dropped ones (`fates`), and that the books for a moment are those of the picture for that moment (`ledger_at`). The sentence about the longest frame is only tested;
-- that a try in figure 9 keeps the same books, up to the end of the frame in which she comes down (`fly`).
+- that a try in figure 9 keeps the same books for the time that the cap lets through, up to the end of the frame in which she comes down. With fixed steps or without, all that the player waited is simulated, carried over or dropped, counting what the cap cut off as dropped (`fly`).
 
 **A skipped wall is flagged only when the path really crossed it.** Touching a surface isn't crossing, and cutting through a corner is. It's proved:
 
@@ -53,20 +53,21 @@ The proofs are about the engine in site/src/rules, and cover every call that ret
 - that a run which starts outside the solids never stops inside one, so a flag means going in and coming out;
 - that the jump is said to go through something just when the floor or the ledge was flagged (`Jump.outcome`), that a run's count of skips is zero just when it has no flags (`skip_count`), and that the level counts the flags up to the update that decides it, which is also the last of the states that its trails are drawn from (`ending`, `played`). Where the rings are drawn, and how many, is only tested.
 
-**Figure 9's advice is true.** It's proved:
+**Figure 9's advice is true, under the cap that's typed.** It's proved:
 
 - that it offers just those choices of fixed steps and swept checks under which the steady run and every try land, and from which no cure can be spared. It says to retune just when none of the four choices is enough (`advise`). That blending changes no count is only tested;
+- that the steady runs and the tries all keep to the cap. Without fixed steps, each update is as long as its frame or the cap, whichever is less. With them, no frame runs more steps than the cap has time for, rounded up (`fly_steadily`, `fly_try`). The pictures are still a whole frame apart (`fly`), and a cap of 500 ms changes no frame (`widest_cap_changes_no_frame`);
 - that a run has just the cures that were asked for, stops at the first update that leaves her standing or takes her through the floor (`fly`), and isn't then "Still in the air" (`never_still_in_the_air`). That such an update always comes is only tested;
 - that from her takeoff, or from any later update, her climb falls by what the gravity gives to within 1 mm/s, so long as she doesn't hit her head (`climb_follows_gravity`);
 - that the row has a verdict for each frame of the steady run (`outcomes`), which try is shown first (`first_to_show`), and that the steady rate which is named is the lowest from which she lands at every rate up to 144 fps (`lowest_sure_rate`);
 - that there are results just when every entry reads, and then each number is in its field's range (`Numbers`), and that no link opens on a try that doesn't exist (`Link.read`).
 
-Those claims share some helpers with the code, which are only tested: reading an entry, turning the numbers into a jump, putting the long frame in its place, and telling a landing from a miss. It's also only tested that a link reads back as it was written.
+Those claims share some helpers with the code, which are only tested: reading an entry, turning the numbers into a jump and a cap, putting the long frame in its place, and telling a landing from a miss. It's also only tested that a link reads back as it was written, and that an older one opens with a cap of 500 ms.
 
 These are proved too.
 
 - **A run has just the cures that were asked for** (`run_with`, `trials_with`), and none in `plain_run` and `plain_trials`. The runs of figures 6 and 7 have all three, with the step and the limit that they're given, and never go through anything (`Setup.run_on`, `Setup.run_at`).
-- **A picture agrees with the game.** There's one at each boundary, with that boundary's time and the number of updates run by then. It's at the latest state. With blending it's between the last two, as far as the clock has got into the next step, to within a ten-millionth of a meter. The last picture of a try in figure 9 is never blended, and has her where she came down. The picture for a moment is the latest one so far (`picture_at`).
+- **A picture agrees with the game.** There's one at each boundary, with that boundary's time and the number of updates run by then. It's at the latest state. With blending it's between the last two, as far as the game's clock has got into the next step, to within a ten-millionth of a meter. The last picture of a try in figure 9 is never blended, and has her where she came down. The picture for a moment is the latest one so far (`picture_at`).
 - **A swept run that starts outside the solids goes through none.** That holds because each move is checked, and shortened until it's clear. The shortening always ends, and no move goes further than her speed takes her.
 - **Nothing stops her in the open.** A move is shortened only if a solid is in its way, and then it ends on a surface (`move_toward`). An update that starts and ends in the open air takes her just as far as her speeds do, until she has fallen out of the world (`Scene.update`). How far she gets along a surface, as when she runs on the floor up to a wall, is only tested.
 - **Figure 3's safe rate** is the lowest at which a frame, rounded up to a tenth of a millisecond, moves her no further than the wall is thick (`safe_rate`). At that rate or above, no dash goes through a wall anywhere on the track (`safe_rate_is_safe`). Below it, such a frame takes her through if it starts just short of the wall (`slower_is_luck`). That a card speaks of luck only below that rate is only tested.
@@ -94,7 +95,7 @@ The engine's `require` lines, such as that a frame's length isn't negative, are 
 - In a window under 580 pixels wide, figure 8's large picture shows 8 m of the level in place of 13, with 5.7 m ahead of the Pip that it follows, or all that's left. At 390 pixels she's about 27 tall.
 - The words in figure 5's drawings are enlarged in any narrow panel, to over 10 pixels in a window that's 390 wide. The label on its bars is shortened there.
 - A move that's exactly as long as the wall is thick is safe, since a Pip who ends a frame right on the wall's face is blocked there.
-- Only whole steps are dropped, and the remainder is always carried.
+- The limit on steps drops only whole steps, and the remainder is always carried.
 - Blending goes off with fixed steps, since there's nothing to blend without them.
 - Figures play only while they're on the screen. With reduced motion, they start paused.
 - Figure 5 loops after 1.2 s, before the laptop's slide is over. Its trail and its words give the whole slide, and figure 4 plays all of it.
@@ -102,10 +103,12 @@ The engine's `require` lines, such as that a frame's length isn't negative, are 
 - Nothing is saved, not even the reader's frames or their run of the level. A new run replaces the last.
 - In figure 9, an entry is read by its value, so "9.80" is 9.8. So is "9,8", since some phones' number pads have no point.
 - Neither the longest frame nor the cap is ever changed for the reader. So at 12 fps or less, the first case's 80 ms gets a message until it's raised.
-- A try drops what its long frame drops, even if she comes down during that frame.
+- A try drops what each of its frames drops, even the one during which she comes down.
+- What the cap cuts off counts as dropped, since the brief has all elapsed time simulated, carried over or dropped. So a try's "Drops" includes it, needn't be whole steps, and shows without fixed steps too if the cap cut anything.
+- With fixed steps, the cap comes first, and the limit on steps applies to what's left. Blending goes by the game's clock, and not the player's.
 - The floor and the ledge that "don't end" stop at 100 m. At the corners of the ranges, no run that's tested gets two thirds of the way there.
 - Figure 9's picture fits the true curve, the ledge's corner and all of the chosen try, including any fall below the floor. Pip and the rings keep their size, so they aren't to scale. The true curve stops at the first solid that it meets.
-- A link is all in the address's fragment, which begins `#case`, so no server sees it. A part that's repeated or unknown makes it bad, and so does blending without fixed steps. The address doesn't follow the reader's edits.
+- A link is all in the address's fragment, which begins `#case`, so no server sees it. A part that's repeated or unknown makes it bad, and so does blending without fixed steps. A copied link always has its cap, even one of 500 ms. The address doesn't follow the reader's edits.
 
 ## The code
 

@@ -25,13 +25,16 @@ In figure 9, a *case* is nine numbers and the three switches. An entry that's ou
 
 - **A run** is figure 1's jump with those numbers, over a floor and a ledge that don't end on the right. It lasts until an update leaves Pip standing or takes her through the floor, so she's never "Still in the air". Rounding keeps her climb within 1 mm/s of what the gravity gives.
 - **The tries.** There's one for each frame of the steady run, with the long frame in that frame's place. **Only this one long frame is tried:** not two in a jump, and not a shorter or a longer one. With fixed steps, every try at every rate has the same states.
+- **Fixed steps** are always 20 ms here, and five at most in a frame. An engine with another step may get another answer.
 - **The engine's cap** is from 20 to 500 ms, and 500 changes no frame. The game treats any longer frame as being just that long, whichever switches are on. That goes for steady frames too, and for the other machines. The player still waits out the whole frame, and so does the playback. The time that's cut off counts as dropped.
 - **The advice** ignores the switches, but follows the cap, which isn't a cure. Cures are enough if the steady run and every try land under them, and the advice names none that can be spared.
 - **A link** holds the case and the chosen try. One with any part bad or missing says so, and opens the first case. Only the cap may be missing, since older links have none, and it's then 500 ms.
 
 ## The rules, and what's proved
 
-The proofs are about the engine in site/src/rules, and cover every call that returns. They reach as far as the functions that the figures call for their runs, and those that read a picture, the books or the flags from a run. They stop at the views: that a figure passes on the reader's choices, and draws what it gets back, is only tested.
+The proofs are about the engine in site/src/rules, and cover every call that returns. They stop at the views: that a figure passes on the reader's choices, and draws what it gets back, is only tested.
+
+An *update* moves the game on once, by a frame's length or by a fixed step, and leaves a *state*. A *picture* is where a machine draws Pip from one frame boundary to the next. The *step limit* is the most steps that one frame may run. A *skip* is the engine's note that a move went through a solid, which the figures draw as a ring.
 
 **With fixed steps, the same inputs give exactly the same state after the same number of steps.** An input is a press of Jump at a time on the game's own clock. It's proved:
 
@@ -42,37 +45,41 @@ The proofs are about the engine in site/src/rules, and cover every call that ret
 
 **Elapsed time is always simulated, carried over or dropped.** It's proved:
 
-- that the three add up to the frames' time at every boundary, that less than a step is ever carried, and that only whole steps are dropped, by a frame that has run all the steps it may (`Ledger`);
-- that each frame runs one step for each that ends during it, up to the limit, that a run takes just as many steps as its books say, and that no time is lost if every frame fits within the limit (`run_fixed`);
-- that figure 6's row of steps adds up to the books at every boundary, with each frame's simulated steps before its dropped ones (`fates`), and that the books for a moment are those of the picture for that moment (`ledger_at`). The sentence about the longest frame is only tested;
-- that a try in figure 9 keeps the same books for the time that the cap lets through, up to the end of the frame in which she comes down. With fixed steps or without, all that the player waited is simulated, carried over or dropped, counting what the cap cut off as dropped (`fly`).
+- that the three add up to the elapsed time after every frame, and that less than a step is ever carried. The step limit drops only whole steps, and only from a frame that has run all the steps it may (`Ledger`);
+- that a frame runs each step that ends during it, up to the limit, and that the steps which are counted as simulated were really run. No time is lost if every frame fits within the limit (`run_fixed`);
+- that figure 6's row of steps agrees with the three totals, with each frame's simulated steps before its dropped ones (`fates`), and that the totals go with the picture that's showing (`ledger_at`). The sentence about the longest frame is only tested;
+- that in figure 9 the three add up to all that the player waited, with fixed steps or without. What the cap cuts off counts as dropped. Her last frame is counted in full, though its steps stop once she's down (`fly`).
 
 **A skipped wall is flagged only when the path really crossed it.** Touching a surface isn't crossing, and cutting through a corner is. It's proved:
 
-- that each flag comes with a point of that update's straight move which is strictly inside the solid, and that a solid with no flag has no such point. That holds for every update of every run, in both loops and in figure 9 (`flags_match`, `is_flagged_truly`);
-- that a run which starts outside the solids never stops inside one, so a flag means going in and coming out;
-- that the jump is said to go through something just when the floor or the ledge was flagged (`Jump.outcome`), that a run's count of skips is zero just when it has no flags (`skip_count`), and that the level counts the flags up to the update that decides it, which is also the last of the states that its trails are drawn from (`ending`, `played`). Where the rings are drawn, and how many, is only tested.
+- that an update has a skip for a solid just when part of its straight move is inside that solid, with any cures or none (`flags_match`, `is_flagged_truly`);
+- that a run which starts outside the solids never stops inside one, so a skip means going in and coming out;
+- that the jump is said to go through the floor or the ledge just when it skipped one of them (`Jump.outcome`), and that a run's count of skips is zero just when it has none (`skip_count`);
+- that figure 8's count of skips and its trails both stop at the update that decides the run (`ending`, `played`).
 
-**Figure 9's advice is true, under the cap that's typed.** It's proved:
+Where the rings are drawn, and how many, is only tested.
 
-- that it offers just those choices of fixed steps and swept checks under which the steady run and every try land, and from which no cure can be spared. It says to retune just when none of the four choices is enough (`advise`). That blending changes no count is only tested;
-- that the steady runs and the tries all keep to the cap. Without fixed steps, each update is as long as its frame or the cap, whichever is less. With them, no frame runs more steps than the cap has time for, rounded up (`fly_steadily`, `fly_try`). The pictures are still a whole frame apart (`fly`), and a cap of 500 ms changes no frame (`widest_cap_changes_no_frame`);
-- that a run has just the cures that were asked for, stops at the first update that leaves her standing or takes her through the floor (`fly`), and isn't then "Still in the air" (`never_still_in_the_air`). That such an update always comes is only tested;
-- that from her takeoff, or from any later update, her climb falls by what the gravity gives to within 1 mm/s, so long as she doesn't hit her head (`climb_follows_gravity`);
-- that the row has a verdict for each frame of the steady run (`outcomes`), which try is shown first (`first_to_show`), and that the steady rate which is named is the lowest from which she lands at every rate up to 144 fps (`lowest_sure_rate`);
-- that there are results just when every entry reads, and then each number is in its field's range (`Numbers`), and that no link opens on a try that doesn't exist (`Link.read`).
+**Figure 9's advice is true of the runs that it tries.** Those are the steady run and the tries, at the typed rate and cap, with 20 ms for a fixed step. It says nothing of a second long frame, or of a step of another length. It's proved:
 
-Those claims share some helpers with the code, which are only tested: reading an entry, turning the numbers into a jump and a cap, putting the long frame in its place, and telling a landing from a miss. It's also only tested that a link reads back as it was written, and that an older one opens with a cap of 500 ms.
+- that the cures it names make all those runs land, that none can be spared, and that it leaves out no other such choice. It says to retune just when fixed steps and swept checks aren't enough, alone or together (`advise`). That blending changes no count is only tested;
+- that every run keeps to the cap. Without fixed steps, each update is as long as its frame or the cap, whichever is less. With them, no frame runs more steps than the cap has time for, rounded up (`fly_steadily`, `fly_try`). The player still waits out each whole frame (`fly`), and a cap of 500 ms changes no frame (`widest_cap_changes_no_frame`);
+- that a run has just the cures that it's given, stops at the first update that leaves her standing or takes her through the floor (`fly`), and isn't then "Still in the air" (`never_still_in_the_air`). That such an update always comes is only tested;
+- that her climb falls by what the gravity gives, to within 1 mm/s, so long as she doesn't hit her head (`climb_follows_gravity`);
+- that there's a try for each frame of the steady run (`outcomes`), and that the one shown first is the first that doesn't land, or else try 1 (`first_to_show`);
+- that the rate named for other machines is the lowest from which she lands at every steady rate up to 144 fps (`lowest_sure_rate`);
+- that there are results just when every entry can be read, and then each number is in its field's range (`Numbers`), and that no link opens on a try that doesn't exist (`Link.read`).
+
+**That those runs are the designer's own case is only tested,** and a slip there would give wrong advice with every proof still passing. That covers reading the entries, turning them into a jump, a cap and frames, putting the long frame in its place, and handing each run the right rate and cures. Also only tested are telling a landing from a miss, the advice's wording, that a link reads back as it was written, and that an older one opens with a cap of 500 ms.
 
 These are proved too.
 
-- **A run has just the cures that were asked for** (`run_with`, `trials_with`), and none in `plain_run` and `plain_trials`. The runs of figures 6 and 7 have all three, with the step and the limit that they're given, and never go through anything (`Setup.run_on`, `Setup.run_at`).
-- **A picture agrees with the game.** There's one at each boundary, with that boundary's time and the number of updates run by then. It's at the latest state. With blending it's between the last two, as far as the game's clock has got into the next step, to within a ten-millionth of a meter. The last picture of a try in figure 9 is never blended, and has her where she came down. The picture for a moment is the latest one so far (`picture_at`).
+- **In figures 1 to 8, a run has just the cures that were asked for** (`run_with`, `trials_with`), and the plain runs have none (`plain_run`, `plain_trials`). The runs of figures 6 and 7 have all three, with the step and the limit that they're given, and never go through anything (`Setup.run_on`, `Setup.run_at`).
+- **A picture agrees with the game.** There's one at each frame boundary, and it shows the latest state. With blending it's between the last two, as far as the game's clock has got into the next step. The last picture of a try in figure 9 is never blended, and has her where she came down. The picture for a moment is the latest one so far (`picture_at`).
 - **A swept run that starts outside the solids goes through none.** That holds because each move is checked, and shortened until it's clear. The shortening always ends, and no move goes further than her speed takes her.
-- **Nothing stops her in the open.** A move is shortened only if a solid is in its way, and then it ends on a surface (`move_toward`). An update that starts and ends in the open air takes her just as far as her speeds do, until she has fallen out of the world (`Scene.update`). How far she gets along a surface, as when she runs on the floor up to a wall, is only tested.
+- **Nothing stops her in the open.** A move is shortened only if a solid is in its way, and then it ends on a surface (`move_toward`). An update that starts and ends in the open air takes her just as far as her speeds do, until she has fallen out of the world (`Scene.update`). That she keeps her run speed in the air is only tested. So is how far she gets along a surface, as when she runs up to a wall.
 - **Figure 3's safe rate** is the lowest at which a frame, rounded up to a tenth of a millisecond, moves her no further than the wall is thick (`safe_rate`). At that rate or above, no dash goes through a wall anywhere on the track (`safe_rate_is_safe`). Below it, such a frame takes her through if it starts just short of the wall (`slower_is_luck`). That a card speaks of luck only below that rate is only tested.
-- **Pip is said never to leave the floor** just when no update has her above it, for any frames with no cures, as in figures 1 and 2. That's just when the first frame lasts 440 ms or more (`grounded_by_first_frame`). The first half holds for any other run that goes through nothing, such as figure 6's (`Jump.outcome`). That figure 2 then explains it, and counts it as missing the ledge, is only tested.
-- **Frames.** A steady rate's boundaries don't drift. Dragging keeps the boundaries in order, and keeps the total time. If no frame was shorter than 4 ms, then none is after a drag to a time that's within reach (`dragged`, `within_reach`).
+- **Pip is said never to leave the floor** just when no update has her above it, in any run that goes through nothing (`Jump.outcome`). In figures 1 and 2, that's just when the first frame lasts 440 ms or more (`grounded_by_first_frame`). That figure 2 then explains it, and counts it as missing the ledge, is only tested.
+- **Frames, in figures 1 to 8.** A steady rate's boundaries don't drift (`Frames.steady`). Dragging keeps the boundaries in order, keeps the total time, and makes no frame shorter than 4 ms (`dragged`, `within_reach`).
 
 ## What's only tested
 

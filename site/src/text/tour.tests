@@ -1,4 +1,4 @@
-import test_tabs { BrowserTab, css, wait }
+import test_tabs { BoundingBox, BrowserTab, css, wait }
 import ../helpers { is_inside, number_of, open_still, points_of }
 
 with test_tabs
@@ -119,6 +119,37 @@ test "all four panels show in a small window, and on a phone that's on its side"
   for panel in tab.bounding_boxes(css("#checkup .panel")) {
     expect column.x <= panel.x and panel.x + panel.width <= column.x + column.width
   }
+}
+
+// On a narrow screen a line is 1.55 times 1.05 rem.
+const four_lines = 4.0 * 1.55 * 1.05 * 16.0
+
+// Scrolls each heading and paragraph to the foot of the window, where no figure may be over it.
+fn expect_readable(tab: BrowserTab, height: Int) {
+  words = css(".stop > :is(h2, h3, p)")
+  expect tab.count(words) == 15
+  for i in 0..15 {
+    top = F64(height) - four_lines
+    tab.scroll_by(css("html"), 0.0, tab.bounding_boxes(words)[i].y - top)
+    room = BoundingBox { ..tab.bounding_boxes(words)[i], y: top, height: four_lines }
+    expect not tab.bounding_boxes(css("figure")).any(figure => figure.overlaps(room))
+  }
+}
+
+test "in a small window every passage can be read, and the wall is seen to be cured" {
+  set_time_limit(120s)
+  (width, height) = each((260, 443), (320, 454), (500, 520))
+  tab = open_still()
+  tab.resize(width, height)
+  wait(100ms)
+  expect_readable(tab, height)
+  expect not tab.overflows_horizontally(css("html, .panel"))
+
+  scroll_to(tab, "sweeping", y: 0.0)
+  cured = css(".problem-wall .outcome", text: "Cured by swept checks")
+  first = tab.bounding_boxes(cured)[0]
+  expect 0.0 <= first.y < tab.bounding_box(css(".stop-blending")).y
+  expect first.x + first.width <= F64(width)
 }
 
 // Scrolls until the border above a stop is this far below the middle of the window.

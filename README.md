@@ -4,6 +4,7 @@ An interactive essay for game designers, about bugs that appear only on certain 
 
     stet run --watch    # serves it at http://127.0.0.1:8080, and needs Node 22.15 or later
     stet test           # runs the tests, of which the page's need Chromium
+    stet test --scripts # also reads the tour with larger fonts, in `chromium` or CHROME_PATH
     stet prove          # proves the claims
     stet release        # writes the site to site/dist
 
@@ -86,7 +87,7 @@ These are proved too.
 - The physics itself: the jump's height, friction and when a press is read. The jump is compared with its formula, under random frames.
 - That no number overflows and nothing else panics, in the ranges that the controls allow.
 - The figures' other verdicts, such as "Misses the ledge", "Reaches the flag" and "Cured by blending".
-- All that's drawn, and the controls. Page tests work the switches and sliders, read the numbers, paths and rings back, and try interrupted drags, scrolling, playing and windows of many shapes.
+- All that's drawn, and the controls. Page tests work the switches and sliders, read the numbers, paths and rings back, and try interrupted drags, scrolling, playing and windows of many shapes. test/tour.mjs reads the whole tour in windows from 260 by 440, with fonts from 16 to 24 pixels.
 
 The engine's `require` lines, such as that a frame's length isn't negative, are checked at run time.
 
@@ -100,6 +101,7 @@ The engine's `require` lines, such as that a frame's length isn't negative, are 
 - A machine's run of the level is over once it has reached the flag or fallen. Its trail and rings stop there, though Pip is still drawn while the others finish.
 - Figure 8's flag is tall enough that its cloth clears a Pip who leaps over the finish, in both pictures.
 - In a window under 580 pixels wide, figure 8's large picture shows 8 m of the level in place of 13, with 5.7 m ahead of the Pip that it follows, or all that's left. At 390 pixels she's about 27 tall.
+- Figure 5 is pinned only if, at every stop, the window has room for four lines of the words and for all four panels. The page measures that. A short, wide window counts as having room, since the figure's column scrolls there, unless that column would cut off a panel's words. Without the room, each passage is followed by its own copy of the figure, which opens with that passage's cures.
 - The words in figure 5's drawings are enlarged in any narrow panel, to over 10 pixels in a window that's 390 wide. The label on its bars is shortened there.
 - A move that's exactly as long as the wall is thick is safe, since a Pip who ends a frame right on the wall's face is blocked there.
 - The limit on steps drops only whole steps, and the remainder is always carried.

@@ -25,7 +25,7 @@ async function readTour(mustStayPinned) {
 
   await settle()
   for (const [i, stop] of all(".stop").entries()) {
-    const words = all("h2, h3, p", stop)
+    const words = all(":scope > :is(h2, h3, p)", stop)
     const title = words[0].textContent
     const top = innerHeight - 4 * parseFloat(getComputedStyle(words[1]).lineHeight)
     for (const block of words) {

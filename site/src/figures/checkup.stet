@@ -14,11 +14,11 @@ import ../rules/slide
 import ../rules/units { Time }
 import ./jump_scene { Jumps }
 
-pub view Checkup(edit chosen: List<Cure>) {
+pub view Checkup(id: HtmlName, edit chosen: List<Cure>) {
   live clock = playback(jump.duration, 4)
 
   <Figure
-    id="checkup"
+    id={id}
     number={5}
     title="Which cure is for what"
     hint="Scroll on, or flip the switches."

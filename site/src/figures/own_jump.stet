@@ -63,6 +63,14 @@ pub view OwnJump() {
     }
   }
 
+  // The tour may grow in the page's first frame, and not every browser then keeps its place.
+  task return_to_figure {
+    if not link.is_link(Window.address().cut('#').1 else "") { return }
+    for _ in 0..2 { _ = await Window.next_frame() }
+
+    Window.scroll_to("own")
+  }
+
   <Figure
     id="own"
     number={9}

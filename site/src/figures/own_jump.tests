@@ -463,7 +463,7 @@ fn copy_real_gravity(tab: BrowserTab) -> Text {
 test "a copied link opens at the figure, with the same numbers, switches and try" {
   set_time_limit(120s)
   address = copy_real_gravity(open_still())
-  for (width, height) in [(1280, 860), (390, 800)] {
+  for (width, height) in [(1280, 860), (390, 800), (260, 443)] {
     tab = open_blank_tab()
     tab.resize(width, height)
     tab.visit(address)

@@ -42,3 +42,28 @@ p { margin: 0 0 1em }
   .pinned :global(figcaption) { display: none }
   .stop { padding-bottom: 2rem }
 }
+
+/* Where nothing is pinned, the passages and their figures make one column. */
+.stacked { display: block; max-width: 40rem; margin-inline: auto }
+.stacked .stop { min-height: 0; margin-top: 3rem; padding-bottom: 0.5rem }
+.stacked .stop > :is(p, h2, h3) { color: var(--prose) }
+
+@media (max-width: 14rem) {
+  .stacked :global(.panels) { grid-template-columns: 100% }
+}
+
+/* The gauge takes no room. It's as high as the window is with a phone's bars showing, so scrolling
+   doesn't change it. The padding resizes its inside with a window that's wider than the essay. */
+.gauge {
+  position: relative;
+  height: 100svh;
+  margin-bottom: -100svh;
+  padding-left: 1vw;
+  overflow: clip;
+  visibility: hidden;
+}
+
+/* In the gauge, the figure is where it would be pinned, and a stop is four lines of words. */
+.gauge .tour { position: absolute; inset: 0 0 auto; margin-top: 0 }
+.gauge .pinned { position: relative; margin-bottom: 0 }
+.gauge .stop { height: 4lh; min-height: 0; padding: 0 }

@@ -18,6 +18,9 @@ pub view Tour() {
   var current = Stop.start
   var chosen: List<Cure> = []
 
+  // If there's no room to pin the figure, each passage is followed by a copy of its own.
+  var has_room = true
+
   // At a border two stops can be on the line at once. They're in the order that they got there.
   var on_line: List<Stop> = []
 
@@ -41,17 +44,71 @@ pub view Tour() {
     @chosen = cures_at(stop)
   }
 
-  <div class="tour">
-    <div class="pinned"><Checkup chosen={edit @chosen}/></div>
+  <Gauge on.measure={@has_room = value}/>
+  <div class="tour" class.stacked={not @has_room}>
+    if @has_room {
+      <div class="pinned"><Checkup id="checkup" chosen={edit @chosen}/></div>
+    }
     <div class="stops">
       for stop in Stop.all {
         <section class="stop stop-{stop.name}" class.current={stop == @current}>
           <div class="trigger" on.mount={watch(element, stop)}></div>
           <Passage stop={stop}/>
         </section>
+        if not @has_room { <CheckupAt stop={stop}/> }
       }
     </div>
   </div>
+}
+
+view CheckupAt(stop: Stop) {
+  var chosen = cures_at(stop)
+
+  <Checkup id="checkup-{stop.name}" chosen={edit @chosen}/>
+}
+
+// Says whether the window has room for the pinned figure at every stop. How the figure's words wrap
+// decides that, so it's laid out unseen for a moment, whenever the window or the font changes size.
+view Gauge(on.measure: Bool) {
+  var is_measuring = false
+
+  action measure(gauge: Element) {
+    restart if running
+
+    @is_measuring = true
+    await next_draw()
+    on.measure(fits_in(gauge))
+    @is_measuring = false
+  }
+
+  <div class="gauge" on.mount={ResizeObserver(_ => measure(element)).observe(element)}>
+    if @is_measuring {
+      for stop in Stop.all {
+        <div class="tour">
+          <div class="pinned"><CheckupAt stop={stop}/></div>
+          <div class="stops"><div class="stop"></div></div>
+        </div>
+      }
+    }
+  </div>
+}
+
+// Four lines of words fit, and so does every panel, unless its column can be scrolled to it.
+fn fits_in(gauge: Element) -> Bool {
+  foot = gauge.get_bounding_client_rect().bottom
+  for words in gauge.query_selector_all(".stop") {
+    if words.get_bounding_client_rect().bottom > foot { return false }
+  }
+
+  for column in gauge.query_selector_all(".pinned") {
+    can_scroll = window.get_computed_style(column).overflow_y == "auto"
+    for panel in column.query_selector_all(".panel") {
+      if panel.scroll_width > panel.client_width { return false }
+      if panel.get_bounding_client_rect().bottom > foot and not can_scroll { return false }
+    }
+  }
+
+  true
 }
 
 view Passage(stop: Stop) {

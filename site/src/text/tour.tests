@@ -1,4 +1,4 @@
-import test_tabs { BoundingBox, BrowserTab, css, wait }
+import test_tabs { BrowserTab, css, wait }
 import ../helpers { is_inside, number_of, open_still, points_of }
 
 with test_tabs
@@ -124,15 +124,16 @@ test "all four panels show in a small window, and on a phone that's on its side"
 // On a narrow screen a line is 1.55 times 1.05 rem.
 const four_lines = 4.0 * 1.55 * 1.05 * 16.0
 
-// Scrolls each heading and paragraph to the foot of the window, where no figure may be over it.
+// Scrolls each heading and paragraph to the window's last four lines, where no figure may cover it.
 fn expect_readable(tab: BrowserTab, height: Int) {
   words = css(".stop > :is(h2, h3, p)")
   expect tab.count(words) == 15
   for i in 0..15 {
     top = F64(height) - four_lines
     tab.scroll_by(css("html"), 0.0, tab.bounding_boxes(words)[i].y - top)
-    room = BoundingBox { ..tab.bounding_boxes(words)[i], y: top, height: four_lines }
-    expect not tab.bounding_boxes(css("figure")).any(figure => figure.overlaps(room))
+    block = tab.bounding_boxes(words)[i]
+    expect (block.y - top).abs() <= 1.0
+    expect not tab.bounding_boxes(css("figure")).any(figure => figure.overlaps(block))
   }
 }
 
@@ -150,6 +151,22 @@ test "in a small window every passage can be read, and the wall is seen to be cu
   first = tab.bounding_boxes(cured)[0]
   expect 0.0 <= first.y < tab.bounding_box(css(".stop-blending")).y
   expect first.x + first.width <= F64(width)
+}
+
+test "the figure is pinned just while there's room, and otherwise each copy has its own switches" {
+  tab = open_still()
+  tab.resize(320, 454)
+  wait(100ms)
+  expect tab.count(css(".pinned")) == 0 and tab.count(css(".tour figure")) == 5
+  tab.click(css("#checkup-sweeping [name=sweeping]"))
+  expect tab.texts(css(".problem-wall .outcome"))
+    == ["Broken", "Broken", "Broken", "Broken", "Cured by swept checks"]
+
+  tab.resize(390, 664)
+  wait(100ms)
+  expect tab.count(css(".pinned")) == 1 and tab.count(css(".tour figure")) == 1
+  scroll_to(tab, "sweeping", y: 450.0)
+  expect outcomes(tab)[2] == "Cured by swept checks"
 }
 
 // Scrolls until the border above a stop is this far below the middle of the window.

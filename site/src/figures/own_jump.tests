@@ -179,6 +179,45 @@ test "under a cap, a thin ledge needs only swept checks" {
   expect choice(tab) == "Try 37 of 37: Goes through the ledge" and tab.count(css("#own .skip")) == 1
 }
 
+fn choose_try(tab: BrowserTab, number: Int) {
+  point_at_try(tab, number)
+  tab.pointer_down()
+  tab.pointer_up()
+}
+
+test "she lands on a ledge that's as thick as it's high, unless a move ends below the floor" {
+  tab = open_still()
+  type_all(tab, "6 8.8 20 200 30 30 60 70 500")
+  expect totals(tab)[1..] == ["Lands in 50 of 50 tries", sure_from(13)]
+  expect choice(tab).starts_with("Try 1 of") and advice(tab) == "No cure is needed"
+  choose_try(tab, 49)
+  expect choice(tab) == "Try 49 of 50: Lands on the ledge"
+  expect tab.count(css("#own .skip")) == 0 and pip_in(tab, "#own") == (494, 30)
+
+  tab.type("Longest frame", "80")
+  expect totals(tab)[1] == "Lands in 49 of 50 tries"
+  expect choice(tab) == "Try 50 of 50: Falls through the floor"
+}
+
+test "she stops at the face of a ledge that reaches the floor, with swept checks or without" {
+  tab = open_still()
+  type_all(tab, "6 8.8 20 200 30 30 60 500 500")
+  for _ in 0..2 {
+    expect choice(tab) == "Try 1 of 50: Never leaves the floor"
+    expect tab.count(css("#own .skip")) == 0 and pip_in(tab, "#own") == (200, 0)
+    flip(tab, :sweeping)
+  }
+}
+
+test "a gap of a centimeter under the ledge is still a gap" {
+  tab = open_still()
+  type_all(tab, "6 8.8 20 200 30 29 60 500 500")
+  expect choice(tab) == "Try 1 of 50: Never leaves the floor" and pip_in(tab, "#own") == (300, 0)
+  tab.type("Longest frame", "70")
+  expect totals(tab)[1] == "Lands in 48 of 50 tries"
+  expect choice(tab) == "Try 49 of 50: Goes through the ledge" and pip_in(tab, "#own") == (515, 0)
+}
+
 test "the row has each try's verdict, and the first that doesn't land is chosen" {
   tab = open_still()
   expect choice(tab) == "Try 37 of 37: Goes through the ledge"
@@ -369,9 +408,7 @@ test "a jump of 486 tries fits a desktop and a phone, and any of its tries can b
     expect_whole_jump(tab)
 
     // A pointer gets within a pixel, and the buttons do the rest.
-    point_at_try(tab, 270)
-    tab.pointer_down()
-    tab.pointer_up()
+    choose_try(tab, 270)
     near = number_of(tab, "#own .cells", "aria-valuenow")
     tab.click("Next try")
     expect (near - 270.0).abs() <= 2.0
@@ -507,9 +544,7 @@ test "a copied link carries the cap, and a bad cap makes a bad link" {
   type_all(tab, "5 6.3 9.8 450 150 20 30 120 100")
   expect totals(tab)[1] == "Lands in 27 of 28 tries"
   expect choice(tab) == "Try 28 of 28: Goes through the ledge"
-  point_at_try(tab, 5)
-  tab.pointer_down()
-  tab.pointer_up()
+  choose_try(tab, 5)
   address = copied_link(tab)
 
   fresh = open_tab(address)

@@ -34,6 +34,8 @@ const solids: List<Solid> = [
 pub const designers_presses: List<Time> = [1850, 3200, 4620].map(ms => ms * millisecond)
 
 pub fn scene(presses: [Time]) -> Scene {
+  claim result.is_sound()
+
   Scene { solids, start: Point { x: 0, y: 0 }, speed: 5 * meter_per_second, presses }
 }
 

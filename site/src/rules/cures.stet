@@ -104,6 +104,8 @@ pub table Problem | label: Str {
 }
 
 pub fn Problem.scene(self) -> Scene {
+  claim result.is_sound()
+
   match self {
     :jump => jump.scene
     :friction => slide.scene(:per_update(slide.usual_friction))

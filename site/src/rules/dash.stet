@@ -15,6 +15,8 @@ pub const track = Solid { left: -meter, right: 100 * meter, bottom: -8 * centime
 pub data Dash { speed: Int = 18, thickness: Int = 20, distance: Int = 440 }
 
 pub fn Dash.scene(self) -> Scene {
+  claim if @is_on_track() { result.is_sound() }
+
   wall = Solid {
     left: @distance * centimeter,
     right: (@distance + @thickness) * centimeter,

@@ -24,6 +24,29 @@ pub spec fn Solid.touches(self, point: Point) -> Bool {
     and (point.x == @left or point.x == @right or point.y == @bottom or point.y == @top)
 }
 
+// Whether there's something solid on every side of a point, so that it's drawn as being inside.
+pub spec fn is_buried(point: Point, solids: [Solid]) -> Bool {
+  (x, y) = (point.x, point.y)
+  is_filled(x, y, solids)
+    and is_filled(x - 1, y, solids)
+    and is_filled(x, y - 1, solids)
+    and is_filled(x - 1, y - 1, solids)
+}
+
+// Whether a solid covers the smallest square whose bottom left corner is here.
+spec fn is_filled(x: Length, y: Length, solids: [Solid]) -> Bool {
+  any solid in solids {
+    solid.left <= x < solid.right and solid.bottom <= y < solid.top
+  }
+}
+
+// Solids that only meet face to face look like one, but a path could run along the seam.
+pub spec fn is_seamless(solids: [Solid]) -> Bool {
+  every point: Point {
+    not is_buried(point, solids) or solids.any(solid => solid.contains(point))
+  }
+}
+
 // Whether the point that's this far along the path is strictly inside the solid.
 pub spec fn is_inside_at(solid: Solid, from: Point, to: Point, along: Fraction) -> Bool {
   is_between_at(solid.left, solid.right, from.x, to.x, along)

@@ -28,6 +28,8 @@ pub const usual = Jump { run_speed, jump_speed, gravity: usual_gravity, floor, l
 pub const scene = usual.scene()
 pub const true_peak: Length = usual.true_position(jump_speed * speed_per_tick / usual_gravity).y
 
+claim scene.is_sound()
+
 pub fn Jump.scene(self) -> Scene {
   Scene {
     solids: [@floor, @ledge],

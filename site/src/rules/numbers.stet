@@ -86,6 +86,8 @@ pub fn Numbers.cap(self) -> Cap { whole(@get(:cap)) * millisecond }
 pub const far_end: Length = 100 * meter
 
 pub fn Numbers.jump(self) -> Jump {
+  claim result.scene().is_sound()
+
   (top, thickness) = (@length(:height), @length(:thickness))
   Jump {
     run_speed: @get(:run).units * meter_per_second / 10,

@@ -1,5 +1,7 @@
 // One update of the game, written the way that most games first write it.
-import ./geometry { Fraction, Point, Solid, is_from_to, is_inside_at, is_within }
+import ./geometry {
+  Fraction, Point, Solid, is_buried, is_from_to, is_inside_at, is_seamless, is_within,
+}
 import ./units { Gravity, Length, Speed, Time, meter, meter_per_second, second, speed_per_tick }
 
 // This is 20 m/s².
@@ -46,6 +48,9 @@ pub data State {
 
 pub fn Scene.first_state(self) -> State { State { at: @start, speed: @speed } }
 
+// No update of such a scene leaves her inside anything that's drawn as solid.
+pub spec fn Scene.is_sound(self) -> Bool { @is_clear(@start) and is_seamless(@solids) }
+
 // Whether a point is outside every solid, or on a surface.
 pub fn Scene.is_clear(self, point: Point) -> Bool {
   not @solids.any(solid => solid.contains(point))
@@ -78,6 +83,9 @@ pub fn Scene.update(self, before: State, length: Time, check: Check) -> State {
   // No move ends inside a solid, so one that's flagged was left again, and not merely entered.
   claim if @is_clear(before.at) { @is_clear(result.at) }
   claim if @is_clear(before.at) and check == :swept { result.skips.is_empty() }
+
+  // Nor does one end between two solids that look like one, if the scene has no seam.
+  claim if @is_clear(before.at) and is_seamless(@solids) { not is_buried(result.at, @solids) }
 
   // Nothing takes her further than her speeds do.
   claim is_from_to(result.at.x - before.at.x, 0, result.speed * length)

@@ -12,6 +12,8 @@ pub const duration: Time = 3 * second
 pub const first_speed: Speed = 15 * meter_per_second
 
 pub fn scene(friction: Friction) -> Scene {
+  claim result.is_sound()
+
   Scene { solids: [track], start: Point { x: 0, y: 0 }, speed: first_speed, friction }
 }
 

@@ -3,18 +3,23 @@
 import ./cures { Cure }
 import ./flight { Flight, LongFrame, Pacing, fly, keeps_to_cap }
 import ./frames { Rate }
+import ./geometry { is_buried }
 import ./jump { Outcome }
 import ./machines { fastest_rate, slowest_rate }
 import ./numbers as entered { Numbers }
 
+spec fn stays_out_of_solids(flight: Flight, numbers: Numbers) -> Bool {
+  every state in flight.run.states { not is_buried(state.at, numbers.jump().scene().solids) }
+}
+
 fn fly_steadily(numbers: Numbers, cures: [Cure], rate: Rate) -> Flight {
-  claim keeps_to_cap(result, numbers.cap())
+  claim keeps_to_cap(result, numbers.cap()) and stays_out_of_solids(result, numbers)
 
   fly(numbers.jump(), cures, Pacing { rate, cap: numbers.cap() })
 }
 
 pub fn fly_try(numbers: Numbers, cures: [Cure], frame: Int) -> Flight {
-  claim keeps_to_cap(result, numbers.cap())
+  claim keeps_to_cap(result, numbers.cap()) and stays_out_of_solids(result, numbers)
 
   long = LongFrame { frame, length: numbers.long_frame() }
   fly(numbers.jump(), cures, Pacing { rate: numbers.rate(), long, cap: numbers.cap() })

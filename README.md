@@ -25,6 +25,7 @@ Read it from the top, and play with each figure.
 In figure 9, a *case* is nine numbers and the three switches. An entry that's out of range gets a message, and there are no results until it's mended.
 
 - **A run** is figure 1's jump with those numbers, over a floor and a ledge that don't end on the right. It lasts until an update leaves Pip standing or takes her through the floor, so she's never "Still in the air". Rounding keeps her climb within 1 mm/s of what the gravity gives.
+- **A ledge that reaches the floor** is joined to it, like one that's sunk into it. She stops at its face, and only a move that ends below both falls through.
 - **The tries.** There's one for each frame of the steady run, with the long frame in that frame's place. **Only this one long frame is tried:** not two in a jump, and not a shorter or a longer one. With fixed steps, every try at every rate has the same states.
 - **Fixed steps** are always 20 ms here, and five at most in a frame. An engine with another step may get another answer.
 - **The engine's cap** is from 20 to 500 ms, and 500 changes no frame. The game treats any longer frame as being just that long, whichever switches are on. That goes for steady frames too, and for the other machines. The player still waits out the whole frame, and so does the playback. The time that's cut off counts as dropped.
@@ -76,6 +77,7 @@ These are proved too.
 
 - **In figures 1 to 8, a run has just the cures that were asked for** (`run_with`, `trials_with`), and the plain runs have none (`plain_run`, `plain_trials`). The runs of figures 6 and 7 have all three, with the step and the limit that they're given, and never go through anything (`Setup.run_on`, `Setup.run_at`).
 - **A picture agrees with the game.** There's one at each frame boundary, and it shows the latest state. With blending it's between the last two, as far as the game's clock has got into the next step. The last picture of a try in figure 9 is never blended, and has her where she came down. The picture for a moment is the latest one so far (`picture_at`).
+- **No update leaves Pip inside the solids,** even where two of them meet (`Scene.update`, `Scene.is_sound`). That's proved of every run that figure 9 tries (`stays_out_of_solids`), and of the other figures' scenes, with figure 3's wall anywhere on the track. It's about updates, so a blended picture may still cut a corner.
 - **A swept run that starts outside the solids goes through none.** That holds because each move is checked, and shortened until it's clear. The shortening always ends, and no move goes further than her speed takes her.
 - **Nothing stops her in the open.** A move is shortened only if a solid is in its way, and then it ends on a surface (`move_toward`). An update that starts and ends in the open air takes her just as far as her speeds do, until she has fallen out of the world (`Scene.update`). That she keeps her run speed in the air is only tested. So is how far she gets along a surface, as when she runs up to a wall.
 - **Figure 3's safe rate** is the lowest at which a frame, rounded up to a tenth of a millisecond, moves her no further than the wall is thick (`safe_rate`). At that rate or above, no dash goes through a wall anywhere on the track (`safe_rate_is_safe`). Below it, such a frame takes her through if it starts just short of the wall (`slower_is_luck`). That a card speaks of luck only below that rate is only tested.

@@ -89,12 +89,15 @@ pub fn Numbers.jump(self) -> Jump {
   claim result.scene().is_sound()
 
   (top, thickness) = (@length(:height), @length(:thickness))
+
+  // A ledge that just reaches the floor is sunk into it by the least length, which joins them.
+  bottom = if top == thickness { -1 } else { top - thickness }
   Jump {
     run_speed: @get(:run).units * meter_per_second / 10,
     jump_speed: @get(:jump).units * meter_per_second / 10,
     gravity: @get(:gravity).units,
     floor: Solid { left: -meter, right: far_end, bottom: -thickness, top: 0 },
-    ledge: Solid { left: @length(:distance), right: far_end, bottom: top - thickness, top },
+    ledge: Solid { left: @length(:distance), right: far_end, bottom, top },
   }
 }
 

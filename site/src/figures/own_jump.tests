@@ -573,6 +573,84 @@ test "an address that isn't a link to a case is left alone" {
   expect messages(tab) == [] and not is_in_view(tab)
 }
 
+const real_gravity =
+  "/#case?run=5&jump=6.3&gravity=9.8&distance=450&height=150&thickness=20&rate=30"
+    + "&longest=120&cap=500&try=27&fixed_steps=off&sweeping=off&blending=off"
+
+test "the address follows each change, so a reload keeps it, and one Back leaves them all" {
+  set_time_limit(120s)
+  tab = open_tab("/?before")
+  tab.visit(real_gravity)
+  tab.type("Distance to the ledge", "400")
+  flip(tab, :sweeping)
+  choose_try(tab, 5)
+  address = tab.address()
+  expect address == copied_link(tab)
+
+  tab.reload()
+  expect entries(tab) == "5 6.3 9.8 400 150 20 30 120 500"
+  expect tab.is_checked(css("#own [name=sweeping]"))
+  expect totals(tab)[1] == "Lands in 28 of 28 tries" and choice(tab).starts_with("Try 5 of")
+  tab.type("Gravity", "")
+  expect tab.address() == address and tab.is_focused("Gravity")
+  tab.back()
+  expect tab.address() == "/?before"
+}
+
+test "Back from a link, good or bad, brings back the case that had been typed" {
+  set_time_limit(120s)
+  tab = open_still()
+  tab.type("Longest frame", "250")
+  for opened in [real_gravity.replace("gravity=9.8", "gravity=0"), real_gravity] {
+    tab.visit(opened)
+    if opened != real_gravity { expect_unread(tab) }
+    tab.back()
+    expect tab.value("Longest frame") == "250" and messages(tab) == []
+    expect totals(tab)[1] == "Lands in 0 of 37 tries"
+  }
+
+  tab.forward()
+  expect totals(tab)[1] == "Lands in 26 of 28 tries" and choice(tab).starts_with("Try 27 of")
+}
+
+test "the address is left alone until figure 9 is changed" {
+  set_time_limit(120s)
+  tab = open_still()
+  for figure in ["rates", "stutter", "wall", "friction", "checkup", "books", "playground", "own"] {
+    tab.press_in(css("#{figure} [aria-label=Time]"), "home")
+  }
+
+  for figure in ["checkup", "playground"] { tab.click(css("#{figure} [name=sweeping]")) }
+
+  // None of these chooses another try.
+  tab.press_in(row, "end")
+  choose_try(tab, 37)
+  tab.finger_down(row, 5.0, 15.0)
+  tab.cancel_touch()
+  expect copied_link(tab) != "/" and tab.address() == "/"
+
+  for opened in [real_gravity.replace("&cap=500", ""), "/#case?run=0"] {
+    tab.visit(opened)
+    expect tab.address() == opened
+  }
+}
+
+test "a change neither scrolls the page nor takes the focus, and the address keeps its query" {
+  tab = open_tab("/?utm_source=mail")
+  for (target, key) in [
+    (css("#own-height"), "delete"),
+    (css("#own [name=sweeping]"), "space"),
+    (row, "end"),
+  ] {
+    tab.press_in(target, "right")
+    before = (tab.address(), tab.bounding_box(css("#own")).y)
+    tab.press(key)
+    wait(1s)
+    expect tab.is_focused(target) and tab.bounding_box(css("#own")).y == before.1
+    expect tab.address() != before.0 and tab.address().starts_with("/?utm_source=mail#case?")
+  }
+}
+
 type NoClipboard {}
 
 NoClipboard is Copier {

@@ -1,3 +1,4 @@
+import random
 import test_tabs { BrowserTab, css, open_blank_tab, open_tab, wait }
 import ../helpers { attribute_of, is_inside, number_of, open_still, pip_in, points_of }
 import ../parts/copy_link { Copier }
@@ -648,6 +649,64 @@ test "a change neither scrolls the page nor takes the focus, and the address kee
     wait(1s)
     expect tab.is_focused(target) and tab.bounding_box(css("#own")).y == before.1
     expect tab.address() != before.0 and tab.address().starts_with("/?utm_source=mail#case?")
+  }
+}
+
+// A place in the browser's history, and the link to the case that it should show.
+data Visit { address: Text, case: Text }
+
+fn change_at_random(tab: BrowserTab, edit rng: random.Rng) {
+  has_results = tab.count(row) == 1
+  match rng.below(6) {
+    0 => tab.type("Gravity", if has_results { "" } else { "{10 + rng.below(20)}" })
+    1 => flip(tab, if rng.below(2) == 0 { :fixed_steps } else { :sweeping })
+    2 if has_results =>
+      tab.press_in(row, if choice(tab).starts_with("Try 1 of") { "up" } else { "down" })
+    3 if has_results => choose_try(tab, if choice(tab).starts_with("Try 2 of") { 3 } else { 2 })
+    else => tab.type("Longest frame", "{40 + rng.below(200)}")
+  }
+}
+
+test "after any changes, links, reloads, Backs and Forwards, each place has the case it was left with" {
+  set_time_limit(240s)
+  var rng = random.new(each(1, 2, 3))
+  tab = open_still()
+  first = copied_link(tab)
+  var history: List<Visit> = [Visit { address: "/", case: first }], at = 0
+  for step in 0..40 {
+    match rng.below(10) {
+      0 | 1 if at > 0 => {
+        tab.back()
+        at -= 1
+      }
+      2 | 3 if at + 1 < history.size => {
+        tab.forward()
+        at += 1
+      }
+      4 => tab.reload()
+      5 | 6 => {
+        good = real_gravity.replace("distance=450", "distance={400 + step}")
+        visit = match rng.below(3) {
+          0 => Visit { address: good, case: good }
+          1 => Visit { address: "/#case?run={step}", case: first }
+          else => Visit { address: "/#part-{step}", case: history[at].case }
+        }
+
+        tab.visit(visit.address)
+        at += 1
+        history.truncate(at)
+        history.push(visit)
+      }
+      else => {
+        change_at_random(tab, edit rng)
+        if tab.count(row) == 1 {
+          history[at] = Visit { address: copied_link(tab), case: copied_link(tab) }
+        }
+      }
+    }
+
+    expect tab.address() == history[at].address
+    expect tab.value("Gravity") == "" or copied_link(tab) == history[at].case
   }
 }
 

@@ -31,6 +31,7 @@ In figure 9, a *case* is nine numbers and the three switches. An entry that's ou
 - **The engine's cap** is from 20 to 500 ms, and 500 changes no frame. The game treats any longer frame as being just that long, whichever switches are on. That goes for steady frames too, and for the other machines. The player still waits out the whole frame, and so does the playback. The time that's cut off counts as dropped.
 - **The advice** ignores the switches, but follows the cap, which isn't a cure. Cures are enough if the steady run and every try land under them, and the advice names none that can be spared.
 - **A link** holds the case and the chosen try. One with any part bad or missing says so, and opens the first case. Only the cap may be missing, since older links have none, and it's then 500 ms.
+- **The address** is left alone until figure 9 is changed. After that it's what "Copy link" would give, or the last good case while an entry is refused. Changes add nothing to the history, and neither scroll the page nor move the focus. Back from a link, good or bad, brings back the case that had been typed.
 
 ## The rules, and what's proved
 
@@ -71,7 +72,7 @@ Where the rings are drawn, and how many, is only tested.
 - that the rate named for other machines is the lowest from which she lands at every steady rate up to 144 fps (`lowest_sure_rate`);
 - that there are results just when every entry can be read, and then each number is in its field's range (`Numbers`), and that no link opens on a try that doesn't exist (`Link.read`).
 
-**That those runs are the designer's own case is only tested,** and a slip there would give wrong advice with every proof still passing. That covers reading the entries, turning them into a jump, a cap and frames, putting the long frame in its place, and handing each run the right rate and cures. Also only tested are telling a landing from a miss, the advice's wording, that a link reads back as it was written, and that an older one opens with a cap of 500 ms.
+**That those runs are the designer's own case is only tested,** and a slip there would give wrong advice with every proof still passing. That covers reading the entries, turning them into a jump, a cap and frames, putting the long frame in its place, and handing each run the right rate and cures. Also only tested are telling a landing from a miss, the advice's wording, that a link reads back as it was written, that an older one opens with a cap of 500 ms, and that the address and the history follow the case.
 
 These are proved too.
 
@@ -111,7 +112,7 @@ The engine's `require` lines, such as that a frame's length isn't negative, are 
 - Figures play only while they're on the screen. With reduced motion, they start paused.
 - Figure 5 loops after 1.2 s, before the laptop's slide is over. Its trail and its words give the whole slide, and figure 4 plays all of it.
 - The arrow keys move a boundary by 10 ms, where a mouse moves it by 1 ms. That's enough to win every dare.
-- Nothing is saved, not even the reader's frames or their run of the level. A new run replaces the last.
+- Nothing but figure 9's address is saved, not even the reader's frames or their run of the level. A new run replaces the last.
 - In figure 9, an entry is read by its value, so "9.80" is 9.8. So is "9,8", since some phones' number pads have no point.
 - Neither the longest frame nor the cap is ever changed for the reader. So at 12 fps or less, the first case's 80 ms gets a message until it's raised.
 - A try drops what each of its frames drops, even the one during which she comes down.
@@ -119,7 +120,9 @@ The engine's `require` lines, such as that a frame's length isn't negative, are 
 - With fixed steps, the cap comes first, and the limit on steps applies to what's left. Blending goes by the game's clock, and not the player's.
 - The floor and the ledge that "don't end" stop at 100 m. At the corners of the ranges, no run that's tested gets two thirds of the way there.
 - Figure 9's picture fits the true curve, the ledge's corner and all of the chosen try, including any fall below the floor. Pip and the rings keep their size, so they aren't to scale. The true curve stops at the first solid that it meets.
-- A link is all in the address's fragment, which begins `#case`, so no server sees it. A part that's repeated or unknown makes it bad, and so does blending without fixed steps. A copied link always has its cap, even one of 500 ms. The address doesn't follow the reader's edits.
+- A link is all in the address's fragment, which begins `#case`, so no server sees it. A part that's repeated or unknown makes it bad, and so does blending without fixed steps. A copied link always has its cap, even one of 500 ms.
+- An address that isn't a link keeps the case that it was opened with, so Back to the plain page brings back the first case. A refused entry isn't kept, and nor is a drag along the tries that turns out to be a finger scrolling. If a drag is the first change, the address follows once it's let go.
+- Browsers limit how often an address may change. After 80 quick changes, this one may be half a second behind.
 
 ## The code
 
@@ -132,4 +135,5 @@ The page uses Stet's look, its icons, and extra/data_table for both tables. Thes
 - widgets/shortcuts is for commands across a page. The few keys here belong to the control that has the focus.
 - widgets/list_keys moves through a list's items. Figure 9's row of tries is a slider, whose up and down keys go the other way.
 - widgets/toasts would put "Link copied" in a corner of the window. It's beside the button here, where the address stays if copying fails.
+- router keeps its own notes in the history and takes over the scroll, for the whole page. Figure 9 only changes a fragment, and has a note of its own to keep there.
 - extra/code_view colors source code for copying. The two listings here are a few lines of plain words.

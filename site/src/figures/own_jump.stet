@@ -1,4 +1,5 @@
 // Figure 9 checks a designer's own jump on a player's machine, and says which cures to ask for.
+import ../parts/case_address { CaseAddress }
 import ../parts/copy_link { CopyLink }
 import ../parts/cure_switches { CureSwitches }
 import ../parts/figure { Figure }
@@ -24,10 +25,15 @@ pub view OwnJump() {
   var picked: Int? = none
   var is_link_bad = false
 
+  // Whether the reader has made a case of their own since they came to this address.
+  var is_changed = false
+
   live numbers = Numbers.read(@entries)
   live tried = @numbers.map(numbers => tries.outcomes(numbers, @chosen)) else []
   live shown = @picked else tries.first_to_show(@tried)
   live flight = @numbers.map(numbers => tries.fly_try(numbers, @chosen, @shown))
+  live fragment =
+    @numbers.map(numbers => Link { numbers, chosen: @chosen, shown: @shown }.fragment())
   live end = @flight.map(flight => flight.duration()) else 0
   live clock = playback(@end, 3)
 
@@ -43,6 +49,7 @@ pub view OwnJump() {
   fn start_afresh() {
     @picked = none
     @is_link_bad = false
+    if @numbers is not none { @is_changed = true }
   }
 
   fn open(found: Link?) {
@@ -50,27 +57,9 @@ pub view OwnJump() {
     @chosen = found?.chosen else []
     @picked = found?.shown
     @is_link_bad = found is none
-    Window.scroll_to("own")
   }
 
-  // The browser says "popstate" even for the link that it's already at.
-  task follow_links {
-    loop {
-      address = Window.address()
-      fragment = address.cut('#').1 else ""
-      if link.is_link(fragment) { open(Link.read(fragment)) }
-      await Window.wait_for(["popstate"])
-    }
-  }
-
-  // The tour may grow in the page's first frame, and not every browser then keeps its place.
-  task return_to_figure {
-    if not link.is_link(Window.address().cut('#').1 else "") { return }
-    for _ in 0..2 { _ = await Window.next_frame() }
-
-    Window.scroll_to("own")
-  }
-
+  <CaseAddress fragment={@fragment} is_changed={edit @is_changed} on.open={open(value)}/>
   <Figure
     id="own"
     number={9}
@@ -88,11 +77,16 @@ pub view OwnJump() {
         <NumberFields entries={edit @entries}/>
         <CureSwitches chosen={edit @chosen}/>
       </div>
-      if @numbers is some(numbers) and @flight is some(flight) {
+      if @numbers is some(numbers) and @flight is some(flight) and @fragment is some(fragment) {
         <div class="findings">
           <TryPicture jump={numbers.jump()} run={flight.run} long_frame={@shown} time={@clock.now}/>
           <Transport clock={@clock}/>
-          <TryRow tried={@tried} shown={@shown} on.choose={@picked = value}>
+          <TryRow
+            tried={@tried}
+            shown={@shown}
+            on.choose={@picked = value}
+            on.commit={@is_changed = true}
+          >
             <span class="verdict tone-{tone_of(@tried[@shown]).name}">{@tried[@shown].label}</span>
             if flight.books is not none or flight.cut > 0 {
               <span class="dropped">"Drops {words.milliseconds(flight.dropped())}"</span>
@@ -102,7 +96,7 @@ pub view OwnJump() {
         </div>
         <div class="conclusion">
           <Recommendation numbers={numbers}/>
-          <CopyLink fragment={Link { numbers, chosen: @chosen, shown: @shown }.fragment()}/>
+          <CopyLink fragment={fragment}/>
         </div>
       } else {
         <p class="blank">"The results will be back when every number is in its range."</p>

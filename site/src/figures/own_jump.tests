@@ -629,6 +629,8 @@ test "the address is left alone until figure 9 is changed" {
   tab.finger_down(row, 5.0, 15.0)
   tab.cancel_touch()
   expect copied_link(tab) != "/" and tab.address() == "/"
+  tab.type("Gravity", "")
+  expect tab.address() == "/"
 
   for opened in [real_gravity.replace("&cap=500", ""), "/#case?run=0"] {
     tab.visit(opened)
@@ -638,18 +640,32 @@ test "the address is left alone until figure 9 is changed" {
 
 test "a change neither scrolls the page nor takes the focus, and the address keeps its query" {
   tab = open_tab("/?utm_source=mail")
+  tab.type("Distance to the ledge", "40")
   for (target, key) in [
-    (css("#own-height"), "delete"),
+    (css("#own-distance"), "0"),
     (css("#own [name=sweeping]"), "space"),
     (row, "end"),
   ] {
-    tab.press_in(target, "right")
+    tab.focus(target)
     before = (tab.address(), tab.bounding_box(css("#own")).y)
     tab.press(key)
     wait(1s)
     expect tab.is_focused(target) and tab.bounding_box(css("#own")).y == before.1
     expect tab.address() != before.0 and tab.address().starts_with("/?utm_source=mail#case?")
   }
+}
+
+test "the address catches up with more changes than a browser allows at once" {
+  set_time_limit(120s)
+  tab = open_still()
+  tab.focus(row)
+  for i in 0..220 {
+    tab.press(if i % 2 == 0 { "left" } else { "right" })
+  }
+
+  tab.press("home")
+  wait(1s)
+  expect tab.address() == copied_link(tab)
 }
 
 // A place in the browser's history, and the link to the case that it should show.

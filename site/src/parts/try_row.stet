@@ -5,18 +5,23 @@ import ../rules/jump { Outcome }
 // `before` is the choice to go back to if a finger turns out to be scrolling the page.
 data Grab { pointer: Int, before: Int }
 
-// `shown` is a position in `tried`. `children` go beside its number.
-pub view TryRow(tried: [Outcome], shown: Int, on.choose: Int, children: view()) {
+// `shown` is a position in `tried`. `children` go beside its number. `on.choose` follows a drag as
+// it goes, and `on.commit` says that the reader has ended up with another try.
+pub view TryRow(tried: [Outcome], shown: Int, on.choose: Int, on.commit, children: view()) {
   var grab: Grab? = none
 
   live last = tried.size - 1
   live title = "Try {shown + 1} of {tried.size}"
 
-  fn choose(position: Int) { on.choose(position.clamp(0, @last)) }
+  fn choose(position: Int) {
+    chosen = position.clamp(0, @last)
+    on.choose(chosen)
+    if chosen != shown { on.commit() }
+  }
 
   fn follow(event: PointerEvent) {
     if @grab?.pointer != event.id { return }
-    choose((event.x / event.width * F64(tried.size)).floor().to_int_clamped(0, @last))
+    on.choose((event.x / event.width * F64(tried.size)).floor().to_int_clamped(0, @last))
   }
 
   fn start(event: PointerEvent) {
@@ -27,7 +32,8 @@ pub view TryRow(tried: [Outcome], shown: Int, on.choose: Int, children: view()) 
 
   fn finish(event: PointerEvent, is_canceled: Bool) {
     if @grab is some(grab) and grab.pointer == event.id {
-      if is_canceled { choose(grab.before) }
+      if is_canceled { on.choose(min(grab.before, @last)) }
+      if not is_canceled and shown != grab.before { on.commit() }
       @grab = none
     }
   }

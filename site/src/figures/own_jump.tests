@@ -82,6 +82,29 @@ test "a high ledge has no cure, and a low thin one needs swept checks" {
   expect totals(tab)[1] == "Lands in 38 of 44 tries" and advice(tab) == "Ask for swept checks"
 }
 
+test "the small print under every advice says which step it means" {
+  set_time_limit(120s)
+  tab = open_still()
+  var seen = Set<Text>()
+  for line in [
+    "6 8.8 20 355 155 30 60 80",
+    "6 8.8 20 355 155 30 60 70",
+    "6 8.8 20 355 155 30 60 250",
+    "6 8.8 20 355 100 10 60 100",
+    "6 8.8 20 355 155 5 60 100",
+    "6 8.8 20 355 160 30 60 80",
+  ] {
+    type_all(tab, line)
+    _ = seen.add(advice(tab))
+    expect tab.texts(css("#own .advice small")) == [
+      "The advice ignores the switches. Only this one long frame is tried, once in each jump. "
+        + "Fixed steps here are 20 ms, and another step may get another answer.",
+    ]
+  }
+
+  expect Advice.all.all(each_advice => seen.has(each_advice.label))
+}
+
 test "a bad entry gets a message in place of the results, and its field keeps the focus" {
   tab = open_still()
   for entry in ["7.9", "9.81", "abc", ""] {

@@ -27,7 +27,7 @@ In figure 9, a *case* is nine numbers and the three switches. An entry that's ou
 - **A run** is figure 1's jump with those numbers, over a floor and a ledge that don't end on the right. It lasts until an update leaves Pip standing or takes her through the floor, so she's never "Still in the air". Rounding keeps her climb within 1 mm/s of what the gravity gives.
 - **A ledge that reaches the floor** is joined to it, like one that's sunk into it. She stops at its face, and only a move that ends below both falls through.
 - **The tries.** There's one for each frame of the steady run, with the long frame in that frame's place. **Only this one long frame is tried:** not two in a jump, and not a shorter or a longer one. With fixed steps, every try at every rate has the same states.
-- **Fixed steps** are always 20 ms here, and five at most in a frame. An engine with another step may get another answer.
+- **Fixed steps** are always 20 ms here, and five at most in a frame. An engine with another step may get another answer, as the small print under every advice says.
 - **The engine's cap** is from 20 to 500 ms, and 500 changes no frame. The game treats any longer frame as being just that long, whichever switches are on. That goes for steady frames too, and for the other machines. The player still waits out the whole frame, and so does the playback. The time that's cut off counts as dropped.
 - **The advice** ignores the switches, but follows the cap, which isn't a cure. Cures are enough if the steady run and every try land under them, and the advice names none that can be spared.
 - **A link** holds the case and the chosen try. One with any part bad or missing says so, and opens the first case. Only the cap may be missing, since older links have none, and it's then 500 ms.

@@ -8,12 +8,13 @@ import ../parts/playback { Transport, playback }
 import ../parts/readout { Readout, Readouts }
 import ../parts/try_row { TryRow }
 import ../parts/words { Tone }
-import ../rules/cures { Cure }
+import ../rules/cures { Cure, stepping }
 import ../rules/jump { Outcome }
 import ../rules/link { Link }
 import ../rules/machines { fastest_rate }
 import ../rules/numbers as entered { Entries, Numbers }
 import ../rules/tries { Advice }
+import ../rules/units { millisecond }
 import ./jump_scene { tone_of }
 import ./try_picture { TryPicture }
 
@@ -134,7 +135,8 @@ view Recommendation(numbers: Numbers) {
   <div class="advice">
     <p class="verdict tone-{tone_of_advice(@advice).name}" role="status">{@advice.label}</p>
     <small>
-      "The advice ignores the switches. Only this one long frame is tried, once in each jump."
+      "The advice ignores the switches. Only this one long frame is tried, once in each jump. "
+      "Fixed steps here are {stepping.step / millisecond} ms, and another step may get another answer."
     </small>
   </div>
 }

@@ -242,6 +242,41 @@ test "a gap of a centimeter under the ledge is still a gap" {
   expect choice(tab) == "Try 49 of 50: Goes through the ledge" and pip_in(tab, "#own") == (515, 0)
 }
 
+const on_top = "She ends on top, but going through doesn't count as landing"
+
+fn says_on_top(tab: BrowserTab) -> Bool { tab.has_text(css("#own .choice"), on_top) }
+
+test "a try that cuts the corner and ends on top says why it doesn't count" {
+  set_time_limit(120s)
+  tab = open_still()
+  expect choice(tab) == "Try 37 of 37: Goes through the ledge" and not says_on_top(tab)
+  type_all(tab, "8 10 20 70 80 35 30 40 500")
+  expect totals(tab)[1] == "Lands in 0 of 27 tries" and advice(tab) == "Ask for swept checks"
+  for number in 1..=27 {
+    expect choice(tab) == "Try {number} of 27: Goes through the ledge" and says_on_top(tab)
+    tab.press_in(row, "right")
+  }
+
+  flip(tab, :sweeping)
+  expect totals(tab)[1] == "Lands in 26 of 26 tries"
+  for _ in 1..=26 {
+    expect not says_on_top(tab)
+    tab.press_in(row, "right")
+  }
+}
+
+test "so does one that comes up from below, in full on a phone, unless it falls through the floor" {
+  tab = open_still()
+  tab.resize(390, 800)
+  type_all(tab, "3 10 20 50 150 5 30 40 500")
+  choose_try(tab, 23)
+  expect choice(tab).starts_with("Try 23 of") and says_on_top(tab)
+  expect is_inside(tab.bounding_box(css("#own .on-top")), tab.bounding_box(css("#own .tries")))
+  expect not tab.overflows_horizontally(css("html, #own, #own .on-top"))
+  tab.click("Next try")
+  expect choice(tab).ends_with("Falls through the floor") and not says_on_top(tab)
+}
+
 test "the row has each try's verdict, and the first that doesn't land is chosen" {
   tab = open_still()
   expect choice(tab) == "Try 37 of 37: Goes through the ledge"

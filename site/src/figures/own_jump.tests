@@ -277,6 +277,27 @@ test "so does one that comes up from below, in full on a phone, unless it falls 
   expect choice(tab).ends_with("Falls through the floor") and not says_on_top(tab)
 }
 
+test "whenever she's drawn on top without having landed the page says why, and the row stays put" {
+  set_time_limit(120s)
+  line = each("3 10 20 50 150 5 30 40", "8 10 20 70 80 35 30 120", "6 12 30 60 100 10 20 200")
+  tab = open_still()
+  tab.resize(390, 800)
+  type_all(tab, line)
+  tab.press_in(row, "home")
+  place = tab.bounding_box(row)
+  var said = 0
+  for _ in 0..tab.count(css("#own .cells i")) {
+    is_on_top = "{pip_in(tab, "#own").1}" == tab.value("Height of its top")
+    expect says_on_top(tab) == (is_on_top and not choice(tab).ends_with("Lands on the ledge"))
+    expect attribute_of(tab, "#own .cells", "aria-valuetext").contains(on_top) == says_on_top(tab)
+    expect tab.bounding_box(row) == place
+    if says_on_top(tab) { said += 1 }
+    tab.press("right")
+  }
+
+  expect 0 < said < tab.count(css("#own .cells i"))
+}
+
 test "the row has each try's verdict, and the first that doesn't land is chosen" {
   tab = open_still()
   expect choice(tab) == "Try 37 of 37: Goes through the ledge"

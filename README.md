@@ -27,6 +27,7 @@ In figure 9, a *case* is nine numbers and the three switches. An entry that's ou
 - **A run** is figure 1's jump with those numbers, over a floor and a ledge that don't end on the right. It lasts until an update leaves Pip standing or takes her through the floor, so she's never "Still in the air". Rounding keeps her climb within 1 mm/s of what the gravity gives.
 - **A ledge that reaches the floor** is joined to it, like one that's sunk into it. She stops at its face, and only a move that ends below both falls through.
 - **The tries.** There's one for each frame of the steady run, with the long frame in that frame's place. **Only this one long frame is tried:** not two in a jump, and not a shorter or a longer one. With fixed steps, every try at every rate has the same states.
+- **Going through the ledge isn't landing,** even if she then ends standing on it. The chosen try's verdict says so just in that case.
 - **Fixed steps** are always 20 ms here, and five at most in a frame. An engine with another step may get another answer, as the small print under every advice says.
 - **The engine's cap** is from 20 to 500 ms, and 500 changes no frame. The game treats any longer frame as being just that long, whichever switches are on. That goes for steady frames too, and for the other machines. The player still waits out the whole frame, and so does the playback. The time that's cut off counts as dropped.
 - **The advice** ignores the switches, but follows the cap, which isn't a cure. Cures are enough if the steady run and every try land under them, and the advice names none that can be spared.
@@ -72,7 +73,7 @@ Where the rings are drawn, and how many, is only tested.
 - that the rate named for other machines is the lowest from which she lands at every steady rate up to 144 fps (`lowest_sure_rate`);
 - that there are results just when every entry can be read, and then each number is in its field's range (`Numbers`), and that no link opens on a try that doesn't exist (`Link.read`).
 
-**That those runs are the designer's own case is only tested,** and a slip there would give wrong advice with every proof still passing. That covers reading the entries, turning them into a jump, a cap and frames, putting the long frame in its place, and handing each run the right rate and cures. Also only tested are telling a landing from a miss, the advice's wording, that a link reads back as it was written, that an older one opens with a cap of 500 ms, and that the address and the history follow the case.
+**That those runs are the designer's own case is only tested,** and a slip there would give wrong advice with every proof still passing. That covers reading the entries, turning them into a jump, a cap and frames, putting the long frame in its place, and handing each run the right rate and cures. Also only tested are telling a landing from a miss, which tries are said to end on top, the advice's wording, that a link reads back as it was written, that an older one opens with a cap of 500 ms, and that the address and the history follow the case.
 
 These are proved too.
 

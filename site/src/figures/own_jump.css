@@ -26,7 +26,7 @@ small { color: var(--dim); font-size: 0.8rem }
 
 /* This holds the results' room. A page that shrank would scroll the field that's being typed in. */
 .blank {
-  min-height: 44rem;
+  min-height: 47rem;
   margin: 0;
   padding: 3rem 1.25rem;
   background: var(--sky);

@@ -31,6 +31,7 @@ pub view OwnJump() {
 
   live numbers = Numbers.read(@entries)
   live tried = @numbers.map(numbers => tries.outcomes(numbers, @chosen)) else []
+  live on_top = @numbers.map(numbers => tries.ending_on_top(numbers, @chosen, @tried)) else []
   live shown = @picked else tries.first_to_show(@tried)
   live flight = @numbers.map(numbers => tries.fly_try(numbers, @chosen, @shown))
   live fragment =
@@ -84,6 +85,7 @@ pub view OwnJump() {
           <Transport clock={@clock}/>
           <TryRow
             tried={@tried}
+            on_top={@on_top}
             shown={@shown}
             on.choose={@picked = value}
             on.commit={@is_changed = true}

@@ -279,7 +279,7 @@ test "so does one that comes up from below, in full on a phone, unless it falls 
 
 test "whenever she's drawn on top without having landed the page says why, and the row stays put" {
   set_time_limit(120s)
-  line = each("3 10 20 50 150 5 30 40", "8 10 20 70 80 35 30 120", "6 12 30 60 100 10 20 200")
+  line = each("3 10 20 50 150 5 30 40", "8 10 20 70 80 35 30 120", "6 10 20 70 80 30 20 250")
   tab = open_still()
   tab.resize(390, 800)
   type_all(tab, line)

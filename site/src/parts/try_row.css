@@ -2,7 +2,11 @@
 .choice { display: flex; align-items: center; gap: 0.4rem; margin-bottom: 0.6rem }
 p { display: flex; flex: 1; flex-wrap: wrap; align-items: baseline; gap: 0 0.8rem; margin: 0 }
 .which { font-variant-numeric: tabular-nums }
+.on-top { width: 100%; color: var(--dim); font-size: 0.9em }
 button { flex: none; background: var(--raised); touch-action: manipulation }
+
+/* If any try has the note then every try keeps its room, so that choosing one doesn't move the row. */
+.on-top:empty::before { content: attr(data-note); visibility: hidden }
 
 .cells { position: relative; display: flex; height: 30px; cursor: pointer; touch-action: pan-y; user-select: none }
 .cells i { flex: 1; box-shadow: inset 1px 0 var(--panel), inset -1px 0 var(--panel) }

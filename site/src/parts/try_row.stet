@@ -5,9 +5,12 @@ import ../rules/jump { Outcome }
 // `before` is the choice to go back to if a finger turns out to be scrolling the page.
 data Grab { pointer: Int, before: Int }
 
-// `shown` is a position in `tried`. `children` go beside its number. `on.choose` follows a drag as
-// it goes, and `on.commit` says that the reader has ended up with another try.
-pub view TryRow(tried: [Outcome], shown: Int, on.choose: Int, on.commit, children: view()) {
+const on_top_note = "She ends on top, but going through doesn't count as landing"
+
+// `on_top` says which tries get that note. `shown` is a position in `tried`, and `children` go
+// beside its number. `on.choose` follows a drag as it goes, and `on.commit` says that the reader
+// has ended up with another try.
+pub view TryRow(tried: [Outcome], on_top: [Bool], shown: Int, on.choose: Int, on.commit, children: view()) {
   var grab: Grab? = none
 
   live last = tried.size - 1
@@ -54,7 +57,13 @@ pub view TryRow(tried: [Outcome], shown: Int, on.choose: Int, on.commit, childre
 
   <div class="tries">
     <div class="choice">
-      <p><b class="which">{@title}</b> children()</p>
+      <p>
+        <b class="which">{@title}</b>
+        children()
+        if on_top.has(true) {
+          <span class="on-top" data-note={on_top_note}>if on_top[shown] { {on_top_note} }</span>
+        }
+      </p>
       // A try may be narrower than a pixel, so a pointer needs these to reach every one.
       <button
         class="icon"
@@ -82,7 +91,7 @@ pub view TryRow(tried: [Outcome], shown: Int, on.choose: Int, on.commit, childre
       aria-valuemin="1"
       aria-valuemax={tried.size}
       aria-valuenow={shown + 1}
-      aria-valuetext="{@title}: {tried[shown].label}"
+      aria-valuetext="{@title}: {tried[shown].label}{if on_top[shown] { ". {on_top_note}" } else { "" }}"
       on.pointerdown={start(event)}
       on.pointermove={follow(event)}
       on.pointerup={finish(event, false)}

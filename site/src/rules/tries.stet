@@ -56,6 +56,14 @@ pub fn outcomes(numbers: Numbers, cures: [Cure]) -> List<Outcome> {
   List.filled_by(count(numbers, cures), frame => try_outcome(numbers, cures, frame))
 }
 
+// Whether each try goes through the ledge, and yet ends standing on it. `tried` has their outcomes.
+pub fn ending_on_top(numbers: Numbers, cures: [Cure], tried: [Outcome]) -> List<Bool> {
+  List.filled_by(tried.size, frame => {
+    tried[frame] == :through_ledge
+      and fly_try(numbers, cures, frame).run.last_state().at.y == numbers.jump().ledge.top
+  })
+}
+
 // The first try that doesn't land, or else the first.
 pub fn first_to_show(tried: [Outcome]) -> Int {
   claim if tried.all(outcome => outcome == :landed) {

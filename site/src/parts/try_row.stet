@@ -10,7 +10,14 @@ const on_top_note = "She ends on top, but going through doesn't count as landing
 // `on_top` says which tries get that note. `shown` is a position in `tried`, and `children` go
 // beside its number. `on.choose` follows a drag as it goes, and `on.commit` says that the reader
 // has ended up with another try.
-pub view TryRow(tried: [Outcome], on_top: [Bool], shown: Int, on.choose: Int, on.commit, children: view()) {
+pub view TryRow(
+  tried: [Outcome],
+  on_top: [Bool],
+  shown: Int,
+  on.choose: Int,
+  on.commit,
+  children: view(),
+) {
   var grab: Grab? = none
 
   live last = tried.size - 1
@@ -61,7 +68,9 @@ pub view TryRow(tried: [Outcome], on_top: [Bool], shown: Int, on.choose: Int, on
         <b class="which">{@title}</b>
         children()
         if on_top.has(true) {
-          <span class="on-top" data-note={on_top_note}>if on_top[shown] { {on_top_note} }</span>
+          <span class="on-top" data-note={on_top_note}>
+            if on_top[shown] { {on_top_note} }
+          </span>
         }
       </p>
       // A try may be narrower than a pixel, so a pointer needs these to reach every one.

@@ -63,7 +63,8 @@ const server = createServer((request, response) => {
     response.writeHead(error ? 404 : 200, { "content-type": types[extname(file)] ?? "text/plain" })
     response.end(bytes)
   })
-}).listen(process.env.PORT, "127.0.0.1")
+})
+await new Promise(done => server.listen(0, "127.0.0.1", done))
 
 // Chromium's own sandbox can't start as root, and it's shown nothing but this site.
 const profile = mkdtempSync(join(tmpdir(), "tour-"))
@@ -99,8 +100,9 @@ chromium.on("close", () => {
 })
 
 try {
-  const { targetId } = await send("Target.createTarget", { url: `http://127.0.0.1:${process.env.PORT}/` })
+  const { targetId } = await send("Target.createTarget", { url: "about:blank" })
   sessionId = (await send("Target.attachToTarget", { targetId, flatten: true })).sessionId
+  await send("Page.navigate", { url: `http://127.0.0.1:${server.address().port}/` })
   while (!await evaluate(`document.querySelector(".tour") != null`)) {
     await new Promise(done => setTimeout(done, 50))
   }

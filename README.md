@@ -34,6 +34,11 @@ In figure 9, a *case* is nine numbers and the three switches. An entry that's ou
 - **A link** holds the case and the chosen try. One with any part bad or missing says so, and opens the first case. Only the cap may be missing, since older links have none, and it's then 500 ms.
 - **The address** is left alone until figure 9 is changed. After that it's what "Copy link" would give, or the last good case while an entry is refused. Changes add nothing to the history, and neither scroll the page nor move the focus. Back from a link, good or bad, brings back the case that had been typed.
 
+## Two limits
+
+- Figure 9 tries one long frame in a jump, and never two. So "No cure is needed" doesn't promise that a jump survives a second one.
+- Figures 4, 6 and 9 can clip the ends of words in a very narrow window or with a very large font.
+
 ## The rules, and what's proved
 
 The proofs are about the engine in site/src/rules, and cover every call that returns. They stop at the views: that a figure passes on the reader's choices, and draws what it gets back, is only tested.

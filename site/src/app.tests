@@ -1,5 +1,5 @@
 import test_tabs { BrowserTab, css, open_tab, wait }
-import ./helpers { open_still }
+import ./helpers { flip, open_still, time_slider }
 import ./rules/cures { Cure }
 
 with test_tabs
@@ -28,7 +28,7 @@ test "the page fits a phone, a tablet and a desktop" {
 test "no figure cuts anything off, in a window of any shape" {
   set_time_limit(120s)
   tab = open_still()
-  for cure in Cure.all { tab.click(css("#checkup [name={cure.name}]")) }
+  for cure in Cure.all { flip(tab, "#checkup", cure) }
 
   tab.scroll_by(css("html"), 0.0, tab.bounding_box(css("main")).y)
   var cut_off = List<(Int, Int)>()
@@ -66,7 +66,7 @@ test "with reduced motion, nothing plays until it's asked to" {
 
 // Play starts over only from the very end, so that shows whether the slider got there.
 fn reaches_its_end(tab: BrowserTab, figure: Str) -> Bool {
-  slider = css("#{figure} [aria-label=Time]")
+  slider = time_slider("#{figure}")
   tab.press_in(slider, "home")
   tab.press("end")
   tab.click(css("#{figure} [aria-label=Play]"))
@@ -82,7 +82,7 @@ test "every Time slider reaches its figure's last moment, whatever the cures mak
   }
 
   for cure in [Cure.sweeping, Cure.fixed_steps, Cure.blending, Cure.sweeping] {
-    tab.click(css("#playground [name={cure.name}]"))
+    flip(tab, "#playground", cure)
     expect reaches_its_end(tab, "playground")
   }
 }

@@ -1,5 +1,7 @@
-// Ways for page tests to read a figure back.
+// Ways for page tests to work a figure's controls, and to read it back. A `figure` is a selector.
 import test_tabs { BoundingBox, BrowserTab, css, open_blank_tab }
+import ./rules/cures { Cure }
+import ./rules/units { Time, millisecond }
 
 // With reduced motion every figure starts paused at its end, so nothing moves unless a test asks.
 pub fn open_still() -> BrowserTab {
@@ -38,6 +40,23 @@ pub fn is_inside(inner: BoundingBox, outer: BoundingBox) -> Bool {
     and inner.x + inner.width <= outer.x + outer.width
     and outer.y <= inner.y
     and inner.y + inner.height <= outer.y + outer.height
+}
+
+pub fn time_slider(figure: Str) -> Text { css("{figure} [aria-label=Time]") }
+
+pub fn seek(tab: BrowserTab, figure: Str, milliseconds: Int) {
+  tab.type(time_slider(figure), "{milliseconds * millisecond}")
+}
+
+pub fn slider_time(tab: BrowserTab, figure: Str) -> Time {
+  tab.value(time_slider(figure)).to_int() else panic("the time is a number")
+}
+
+pub fn switch(figure: Str, cure: Cure) -> Text { css("{figure} [name={cure.name}]") }
+pub fn flip(tab: BrowserTab, figure: Str, cure: Cure) { tab.click(switch(figure, cure)) }
+
+pub fn cures_on(tab: BrowserTab, figure: Str) -> List<Cure> {
+  Cure.all.filter(cure => tab.is_checked(switch(figure, cure)))
 }
 
 // Moves the pointer to a time on a figure's strip of frames, which is 1,200 ms long.

@@ -1,11 +1,10 @@
 import test_tabs { BrowserTab, css }
-import ../helpers { attribute_of, drag_boundary, open_still, pip_in, points_of }
+import ../helpers { attribute_of, drag_boundary, open_still, pip_in, points_of, seek }
 
 with test_tabs
 
 // In order: elapsed, simulated, carried over and dropped.
 fn books(tab: BrowserTab) -> List<Text> { tab.texts(css("#books dd")) }
-fn seek(tab: BrowserTab, ms: Int) { tab.type(css("#books [aria-label=Time]"), "{ms * 10}") }
 
 // Where these parts of the row of steps begin, in milliseconds on the strip above them.
 fn starts_of(tab: BrowserTab, parts: Str) -> List<F64> {
@@ -21,20 +20,20 @@ test "the books follow the clock, through a stutter that drops four steps" {
   expect tab.texts(css("#books .story")) == [
     "The longest frame takes 190.0 ms, and is handed 0.0 ms. It runs 5 steps, drops 80.0 ms and carries 10.0 ms over. Lands on the ledge.",
   ]
-  seek(tab, 35)
+  seek(tab, "#books", 35)
   expect books(tab) == ["33.3 ms", "20.0 ms", "13.3 ms", "0.0 ms"]
 
   // She's drawn 13.3 / 20 of the way through her first step, which goes to (12, 16.8).
   expect pip_in(tab, "#books") == (8, 11)
-  seek(tab, 385)
+  seek(tab, "#books", 385)
   expect books(tab) == ["200.0 ms", "200.0 ms", "0.0 ms", "0.0 ms"]
-  seek(tab, 390)
+  seek(tab, "#books", 390)
   expect books(tab) == ["390.0 ms", "300.0 ms", "10.0 ms", "80.0 ms"]
 }
 
 test "the row of steps has the dropped ones at the stutter's end, and the carried time after them" {
   tab = open_still()
-  seek(tab, 390)
+  seek(tab, "#books", 390)
   strip = tab.bounding_box(css("#books .strip"))
   carried = tab.bounding_box(css("#books .steps .carried"))
   expect starts_of(tab, ".dropped") == [300.0, 320.0, 340.0, 360.0]
@@ -47,10 +46,10 @@ test "the row of steps has the dropped ones at the stutter's end, and the carrie
 test "the row of steps lines up with the frames when the steps are another length" {
   tab = open_still()
   tab.type("Length of a step", "30")
-  seek(tab, 390)
+  seek(tab, "#books", 390)
   expect books(tab) == ["390.0 ms", "330.0 ms", "0.0 ms", "60.0 ms"]
   expect starts_of(tab, ".dropped") == [330.0, 360.0] and starts_of(tab, ".to-come") == [390.0]
-  seek(tab, 420)
+  seek(tab, "#books", 420)
   expect starts_of(tab, ".carried") == [390.0] and starts_of(tab, ".to-come") == [390.0]
   expect tab.count(css("#books .steps .simulated")) == 38
 }

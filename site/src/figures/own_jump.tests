@@ -1,6 +1,9 @@
 import random
 import test_tabs { BrowserTab, css, open_blank_tab, open_tab, wait }
-import ../helpers { attribute_of, is_inside, number_of, open_still, pip_in, points_of }
+import ../helpers {
+  attribute_of, cures_on, flip, is_inside, number_of, open_still, pip_in, points_of, seek, switch,
+  time_slider,
+}
 import ../parts/copy_link { Copier }
 import ../rules/numbers { Field }
 
@@ -11,7 +14,6 @@ fn type_all(tab: BrowserTab, line: Str) {
   for i, entry in line.words().list() { tab.type(Field.all[i].label, entry) }
 }
 
-fn flip(tab: BrowserTab, cure: Cure) { tab.click(css("#own [name={cure.name}]")) }
 fn totals(tab: BrowserTab) -> List<Text> { tab.texts(css("#own .readouts dd")) }
 fn advice(tab: BrowserTab) -> Text { tab.texts(css("#own .advice p")).join("") }
 fn messages(tab: BrowserTab) -> List<Text> { tab.texts(css("#own [role=alert]")) }
@@ -47,11 +49,11 @@ test "the totals follow the switches, and the advice doesn't" {
   tab = open_still()
   tab.type("Longest frame", "250")
   expect totals(tab)[1] == "Lands in 0 of 37 tries" and advice(tab) == "Ask for fixed steps"
-  flip(tab, :sweeping)
+  flip(tab, "#own", :sweeping)
   expect totals(tab)[1] == "Lands in 2 of 37 tries" and advice(tab) == "Ask for fixed steps"
-  flip(tab, :sweeping)
+  flip(tab, "#own", :sweeping)
   for cure in [Cure.fixed_steps, :blending] {
-    flip(tab, cure)
+    flip(tab, "#own", cure)
     expect totals(tab) == ["Lands on the ledge", "Lands in 38 of 38 tries", sure_from(10)]
     expect advice(tab) == "Ask for fixed steps"
   }
@@ -62,10 +64,10 @@ test "a thin ledge needs both cures" {
   type_all(tab, "6 8.8 20 355 155 5 60 100")
   expect totals(tab) == ["Lands on the ledge", "Lands in 0 of 37 tries", sure_from(65)]
   expect advice(tab) == "Ask for fixed steps and swept checks"
-  flip(tab, :fixed_steps)
+  flip(tab, "#own", :fixed_steps)
   expect totals(tab)
     == ["Goes through the ledge", "Lands in 0 of 52 tries", "Doesn't land at a steady 144 fps"]
-  flip(tab, :sweeping)
+  flip(tab, "#own", :sweeping)
   expect totals(tab)[1] == "Lands in 38 of 38 tries"
 }
 
@@ -74,9 +76,9 @@ test "a high ledge has no cure, and a low thin one needs swept checks" {
   tab.type("Height of its top", "160")
   expect totals(tab)[..2] == ["Lands on the ledge", "Lands in 0 of 36 tries"]
   expect advice(tab) == "No cure is enough, so retune the jump"
-  flip(tab, :fixed_steps)
+  flip(tab, "#own", :fixed_steps)
   expect totals(tab)[0] == "Misses the ledge"
-  flip(tab, :fixed_steps)
+  flip(tab, "#own", :fixed_steps)
 
   type_all(tab, "6 8.8 20 355 100 10 60 100")
   expect totals(tab)[1] == "Lands in 38 of 44 tries" and advice(tab) == "Ask for swept checks"
@@ -170,9 +172,9 @@ test "the totals, the chosen try and the advice follow the cap" {
   type_all(tab, "6 8.8 20 355 155 30 60 250 100")
   expect totals(tab)[1] == "Lands in 0 of 37 tries" and advice(tab) == "Ask for fixed steps"
   expect tab.texts(css("#own .legend li")) == ["Misses the ledge", "Goes through the ledge"]
-  flip(tab, :sweeping)
+  flip(tab, "#own", :sweeping)
   expect totals(tab)[1] == "Lands in 3 of 37 tries"
-  flip(tab, :sweeping)
+  flip(tab, "#own", :sweeping)
   tab.type(cap, "50")
   expect totals(tab)[1] == "Lands in 37 of 37 tries" and advice(tab) == "No cure is needed"
 }
@@ -188,8 +190,8 @@ test "the cap reaches the steady run and the other machines, but doesn't hurry t
   expect choice(tab).starts_with("Try 1 of") and tab.texts(css("#own .time")) == ["1.61 s"]
 
   // She waits out the 80 ms, and then moves as far as 25 ms takes her.
-  for (time, along) in [("750", 0), ("800", 15)] {
-    tab.type(css("#own [aria-label=Time]"), time)
+  for (milliseconds, along) in [(75, 0), (80, 15)] {
+    seek(tab, "#own", milliseconds)
     expect pip_in(tab, "#own").0 == along
   }
 }
@@ -229,7 +231,7 @@ test "she stops at the face of a ledge that reaches the floor, with swept checks
   for _ in 0..2 {
     expect choice(tab) == "Try 1 of 50: Never leaves the floor"
     expect tab.count(css("#own .skip")) == 0 and pip_in(tab, "#own") == (200, 0)
-    flip(tab, :sweeping)
+    flip(tab, "#own", :sweeping)
   }
 }
 
@@ -257,7 +259,7 @@ test "a try that cuts the corner and ends on top says why it doesn't count" {
     tab.press_in(row, "right")
   }
 
-  flip(tab, :sweeping)
+  flip(tab, "#own", :sweeping)
   expect totals(tab)[1] == "Lands in 26 of 26 tries"
   for _ in 1..=26 {
     expect not says_on_top(tab)
@@ -364,7 +366,7 @@ test "any change to the case chooses afresh, even one that's then undone" {
   expect choice(tab).starts_with("Try 37 of")
   for cure in [Cure.sweeping, :fixed_steps, :blending] {
     tab.press_in(row, "end")
-    flip(tab, cure)
+    flip(tab, "#own", cure)
     expect choice(tab).starts_with("Try 1 of")
   }
 
@@ -385,7 +387,7 @@ test "the picture has the chosen try beside the true curve, with its ring and it
   tab.press_in(row, "home")
   expect points_of(tab, "#own polyline.long") == [(0, 0), (0, 0), (48, 58)]
   expect tab.count(css("#own .skip")) == 0 and pip_in(tab, "#own").1 == 155
-  tab.type(css("#own [aria-label=Time]"), "750")
+  seek(tab, "#own", 75)
   expect pip_in(tab, "#own") == (0, 0)
   tab.click(css("#own [aria-label=Play]"))
   wait(60ms)
@@ -398,7 +400,7 @@ test "the picture follows swept checks" {
   tab.press_in(row, "end")
   expect choice(tab).starts_with("Try 37 of")
   expect tab.count(css("#own .skip")) == 1 and pip_in(tab, "#own") == (512, 0)
-  flip(tab, :sweeping)
+  flip(tab, "#own", :sweeping)
   tab.press_in(row, "end")
   expect choice(tab).starts_with("Try 37 of")
   expect tab.count(css("#own .skip")) == 0 and pip_in(tab, "#own") == (363, 155)
@@ -408,8 +410,8 @@ test "the picture follows swept checks" {
 test "the picture follows fixed steps and blending" {
   tab = open_still()
   for (cure, at) in [(Cure.fixed_steps, (48, 62)), (:blending, (36, 48))] {
-    flip(tab, cure)
-    tab.type(css("#own [aria-label=Time]"), "900")
+    flip(tab, "#own", cure)
+    seek(tab, "#own", 90)
     expect choice(tab).starts_with("Try 1 of") and tab.texts(css("#own .time")) == ["0.09 s"]
     expect pip_in(tab, "#own") == at
   }
@@ -420,7 +422,7 @@ test "a paused picture that's at its end stays there, however long the next try 
   tab.press_in(row, "home")
   type_all(tab, "5 6.3 9.8 450 150 20 30 120")
   expect pip_in(tab, "#own") == points_of(tab, "#own .trail").last()
-  tab.type(css("#own [aria-label=Time]"), "1000")
+  seek(tab, "#own", 100)
   tab.press_in(row, "home")
   expect tab.texts(css("#own .time")) == ["0.10 s"]
 }
@@ -431,7 +433,7 @@ test "with fixed steps, a try says how much time it drops" {
   tab.type("Longest frame", "250")
   expect tab.texts(dropped) == []
   for cure in [Cure.fixed_steps, :blending] {
-    flip(tab, cure)
+    flip(tab, "#own", cure)
     expect tab.texts(dropped) == ["Drops 140.0 ms"]
     tab.click("Next try")
     expect tab.texts(dropped) == ["Drops 160.0 ms"]
@@ -449,7 +451,7 @@ test "the time that the cap cuts off is said to be dropped, with fixed steps or 
   expect tab.texts(dropped) == []
   tab.type(cap, "50")
   expect tab.texts(dropped) == ["Drops 200.0 ms"]
-  flip(tab, :fixed_steps)
+  flip(tab, "#own", :fixed_steps)
   expect tab.texts(dropped) == ["Drops 200.0 ms"]
 
   // The cap cuts 100 ms, and the limit on steps drops 40 more.
@@ -457,7 +459,7 @@ test "the time that the cap cuts off is said to be dropped, with fixed steps or 
   expect tab.texts(dropped) == ["Drops 140.0 ms"]
 
   // Each of the 24 frames counts for 25 ms, and they last 1600 - 66.6 + 80 ms in all.
-  flip(tab, :fixed_steps)
+  flip(tab, "#own", :fixed_steps)
   type_all(tab, "6 8.8 20 355 155 30 15 80 25")
   expect tab.texts(dropped) == ["Drops 1013.4 ms"]
 }
@@ -467,7 +469,7 @@ fn expect_whole_jump(tab: BrowserTab) {
   picture = tab.bounding_box(css("#own svg.drawing"))
   expect tab.bounding_boxes(css("#own :is(.trail, .curve, .skip)"))
     .all(box => is_inside(box, picture))
-  time = css("#own [aria-label=Time]")
+  time = time_slider("#own")
   for key in ["home", "end"] {
     tab.press_in(time, key)
     pip = tab.bounding_box(css("#own .pip"))
@@ -495,11 +497,11 @@ test "a jump of 486 tries fits a desktop and a phone, and any of its tries can b
       and number_of(tab, "#own .cells", "aria-valuenow") == near + 1.0
 
     // She's at the top of the jump here.
-    tab.type(css("#own [aria-label=Time]"), "18700")
+    seek(tab, "#own", 1870)
     expect is_inside(tab.bounding_box(css("#own .pip")), tab.bounding_box(css("#own svg.drawing")))
   }
 
-  flip(tab, :sweeping)
+  flip(tab, "#own", :sweeping)
   expect totals(tab)[1] == "Lands in 486 of 486 tries"
 }
 
@@ -570,7 +572,7 @@ fn copy_real_gravity(tab: BrowserTab) -> Text {
   type_all(tab, "5 6.3 9.8 450 150 20 30 120")
   expect totals(tab)[1..] == ["Lands in 26 of 28 tries", sure_from(23)]
   expect choice(tab) == "Try 27 of 28: Goes through the ledge"
-  flip(tab, :sweeping)
+  flip(tab, "#own", :sweeping)
   expect totals(tab)[1] == "Lands in 28 of 28 tries"
   for _ in 1..5 { tab.click("Next try") }
 
@@ -586,8 +588,7 @@ test "a copied link opens at the figure, with the same numbers, switches and try
     tab.visit(address)
     wait(200ms)
     expect is_in_view(tab) and entries(tab) == "5 6.3 9.8 450 150 20 30 120 500"
-    expect Cure.all.map(cure => tab.is_checked(css("#own [name={cure.name}]")))
-      == [false, true, false]
+    expect cures_on(tab, "#own") == [:sweeping]
     expect choice(tab) == "Try 5 of 28: Lands on the ledge" and messages(tab) == []
     tab.close()
   }
@@ -662,14 +663,14 @@ test "the address follows each change, so a reload keeps it, and one Back leaves
   tab = open_tab("/?before")
   tab.visit(real_gravity)
   tab.type("Distance to the ledge", "400")
-  flip(tab, :sweeping)
+  flip(tab, "#own", :sweeping)
   choose_try(tab, 5)
   address = tab.address()
   expect address == copied_link(tab)
 
   tab.reload()
   expect entries(tab) == "5 6.3 9.8 400 150 20 30 120 500"
-  expect tab.is_checked(css("#own [name=sweeping]"))
+  expect tab.is_checked(switch("#own", :sweeping))
   expect totals(tab)[1] == "Lands in 28 of 28 tries" and choice(tab).starts_with("Try 5 of")
   tab.type("Gravity", "")
   expect tab.address() == address and tab.is_focused("Gravity")
@@ -697,10 +698,10 @@ test "the address is left alone until figure 9 is changed" {
   set_time_limit(120s)
   tab = open_still()
   for figure in ["rates", "stutter", "wall", "friction", "checkup", "books", "playground", "own"] {
-    tab.press_in(css("#{figure} [aria-label=Time]"), "home")
+    tab.press_in(time_slider("#{figure}"), "home")
   }
 
-  for figure in ["checkup", "playground"] { tab.click(css("#{figure} [name=sweeping]")) }
+  for figure in ["checkup", "playground"] { flip(tab, "#{figure}", :sweeping) }
 
   // None of these chooses another try.
   tab.press_in(row, "end")
@@ -722,7 +723,7 @@ test "a change neither scrolls the page nor takes the focus, and the address kee
   tab.type("Distance to the ledge", "40")
   for (target, key) in [
     (css("#own-distance"), "0"),
-    (css("#own [name=sweeping]"), "space"),
+    (switch("#own", :sweeping), "space"),
     (row, "end"),
   ] {
     tab.focus(target)
@@ -754,7 +755,7 @@ fn change_at_random(tab: BrowserTab, edit rng: random.Rng) {
   has_results = tab.count(row) == 1
   match rng.below(6) {
     0 => tab.type("Gravity", if has_results { "" } else { "{10 + rng.below(20)}" })
-    1 => flip(tab, if rng.below(2) == 0 { :fixed_steps } else { :sweeping })
+    1 => flip(tab, "#own", if rng.below(2) == 0 { :fixed_steps } else { :sweeping })
     2 if has_results =>
       tab.press_in(row, if choice(tab).starts_with("Try 1 of") { "up" } else { "down" })
     3 if has_results => choose_try(tab, if choice(tab).starts_with("Try 2 of") { 3 } else { 2 })
@@ -818,6 +819,6 @@ test "if the browser won't copy the link, it's shown until the case changes"
   tab.click("Copy link")
   expect tab.has_text(css("#own code"), "/#case?run=6&jump=8.8&gravity=20&")
   expect not tab.is_visible("Link copied") and not tab.overflows_horizontally(css("html, #own"))
-  flip(tab, :sweeping)
+  flip(tab, "#own", :sweeping)
   expect tab.count(css("#own code")) == 0
 }

@@ -1,5 +1,8 @@
 import test_tabs { BrowserTab, becomes_true, css, wait }
-import ../helpers { attribute_of, is_inside, number_of, open_still, pip_in, points_of }
+import ../helpers {
+  attribute_of, cures_on, flip, is_inside, number_of, open_still, pip_in, points_of, seek,
+  time_slider,
+}
 import ../rules/geometry { Point }
 import ../rules/machines { Machine }
 import ../rules/units { centimeter, millisecond }
@@ -12,14 +15,11 @@ const nothing_skipped = List.filled(4, Text("Went through nothing"))
 fn verdicts(tab: BrowserTab) -> List<Text> { tab.texts(css("#playground .verdict")) }
 fn details(tab: BrowserTab) -> List<Text> { tab.texts(css("#playground .detail")) }
 fn hint(tab: BrowserTab) -> Text { tab.texts(css("#playground .hint"))[0] }
-fn switch(cure: Str) -> Text { css("#playground [name={cure}]") }
 fn gaming_pip(tab: BrowserTab) -> (Int, Int) { pip_in(tab, ".camera .runner.machine-gaming") }
 
 fn laptop_trail(tab: BrowserTab) -> List<(Int, Int)> {
   points_of(tab, ".camera .machine-laptop .trail")
 }
-
-fn seek(tab: BrowserTab, ms: Int) { tab.type(css("#playground [aria-label=Time]"), "{ms * 10}") }
 
 fn places_across(tab: BrowserTab) -> List<Int> {
   Machine.all.map(machine => pip_in(tab, ".camera .runner.machine-{machine.name}").0)
@@ -51,13 +51,13 @@ test "the designer's run fails on the slow machines until fixed steps are on" {
     == ["Reaches the", "Reaches the", "Falls at 27", "Falls at 27"]
   expect details(tab)[2..] == ["Went through nothing", "Went through 1 solid"]
   expect tab.count(css(".camera .skip")) == 1
-  tab.click(switch("fixed_steps"))
+  flip(tab, "#playground", :fixed_steps)
   expect verdicts(tab) == [flag, flag, flag, flag]
 }
 
 test "swept checks alone keep the laptop out of the ledge, and it still falls" {
   tab = open_level()
-  tab.click(switch("sweeping"))
+  flip(tab, "#playground", :sweeping)
   expect verdicts(tab)[..2] == [flag, flag] and verdicts(tab)[3] == "Falls at 27.33 m"
   expect details(tab) == nothing_skipped and tab.count(css(".camera .skip")) == 0
 }
@@ -67,11 +67,11 @@ test "swept checks alone keep the laptop out of the ledge, and it still falls" {
 test "with fixed steps on, swept checks still keep every machine from cutting a corner" {
   tab = open_level()
   tab.set_frame_rate(50)
-  tab.click(switch("fixed_steps"))
+  flip(tab, "#playground", :fixed_steps)
   play(tab, [1980, 2860, 4520])
   expect verdicts(tab) == List.filled(4, Text("Falls at 27.55 m"))
   expect details(tab) == List.filled(4, Text("Went through 1 solid"))
-  tab.click(switch("sweeping"))
+  flip(tab, "#playground", :sweeping)
   expect verdicts(tab) == List.filled(4, Text("Falls at 27.40 m"))
   expect details(tab) == nothing_skipped and tab.count(css(".camera .skip")) == 0
 }
@@ -80,13 +80,13 @@ test "with fixed steps on, swept checks still keep every machine from cutting a 
 // 1,055.5, 1,050, 1,033.3 and 1,000 ms, and blending draws her where she was 20 ms before those.
 test "blending moves each machine's Pip back between her last two steps, and changes no result" {
   tab = open_level()
-  tab.click(switch("fixed_steps"))
-  seek(tab, 1060)
+  flip(tab, "#playground", :fixed_steps)
+  seek(tab, "#playground", 1060)
   expect places_across(tab) == [520, 520, 510, 500]
   (results, trail) = (verdicts(tab) + details(tab), laptop_trail(tab))
 
-  tab.click(switch("blending"))
-  seek(tab, 1060)
+  flip(tab, "#playground", :blending)
+  seek(tab, "#playground", 1060)
   expect places_across(tab) == [518, 515, 507, 490]
   expect verdicts(tab) + details(tab) == results and laptop_trail(tab) == trail
 }
@@ -94,16 +94,16 @@ test "blending moves each machine's Pip back between her last two steps, and cha
 // The slow machines first show her at the flag at 7,866.6 ms, between two of the slider's notches.
 test "at the end of the Time slider, every machine that reaches the flag is drawn there" {
   tab = open_level()
-  tab.click(switch("fixed_steps"))
-  seek(tab, 0)
-  tab.press_in(css("#playground [aria-label=Time]"), "end")
+  flip(tab, "#playground", :fixed_steps)
+  seek(tab, "#playground", 0)
+  tab.press_in(time_slider("#playground"), "end")
   expect verdicts(tab) == [flag, flag, flag, flag]
   expect places_across(tab).all(x => x >= 3900)
 }
 
 test "Space, the button and the level each make a jump, and three good ones reach the flag" {
   tab = open_level()
-  tab.click(switch("fixed_steps"))
+  flip(tab, "#playground", :fixed_steps)
   tab.click("Play it yourself")
   expect verdicts(tab) == List.filled(4, Text("Running…")) and tab.count(css(".camera .trail")) == 0
   wait(1900ms)
@@ -133,8 +133,8 @@ test "under any cures, each trail ends where its run does, with the rings that i
   tab = open_level()
   play(tab, jumps)
   for cure in [Cure.fixed_steps, Cure.sweeping, Cure.fixed_steps, Cure.sweeping] {
-    tab.click(switch(cure.name))
-    chosen = Cure.all.filter(other => tab.is_checked(switch(other.name)))
+    flip(tab, "#playground", cure)
+    chosen = cures_on(tab, "#playground")
     scene = course.scene(jumps.map(ms => ms * millisecond))
     for trial in cures.trials_with(chosen, scene, course.time_limit) {
       ending = course.ending(trial.run)
@@ -191,7 +191,7 @@ test "a run waits while the tab is hidden" {
 
 test "the camera stays with a machine that's still running, after the others have fallen" {
   tab = open_level()
-  seek(tab, 6200)
+  seek(tab, "#playground", 6200)
   (left, _) = attribute_of(tab, ".camera", "viewBox").cut(' ')
   expect left.to_float().map(x => x.round() + 230.0) == F64(gaming_pip(tab).0)
   expect pip_in(tab, ".camera .runner.machine-laptop").1 < -100
@@ -213,8 +213,8 @@ test "the flag is at the finish, and its cloth is clear of two Pips there, or al
   expect verdicts(tab) == [flag, flag, "Falls at 27.50 m", "Falls at 27.99 m"]
   expect attribute_of(tab, ".camera g:has(> .pole)", "transform") == "translate(3900)"
   expect_plain_flag(tab)
-  tab.click(switch("fixed_steps"))
-  tab.press_in(css("#playground [aria-label=Time]"), "end")
+  flip(tab, "#playground", :fixed_steps)
+  tab.press_in(time_slider("#playground"), "end")
   expect places_across(tab).all(x => x >= 3900)
   expect_plain_flag(tab)
 }
@@ -222,7 +222,7 @@ test "the flag is at the finish, and its cloth is clear of two Pips there, or al
 test "the flag's cloth is clear of Pips who pass it at the top of a jump" {
   tab = open_level()
   play(tab, [1850, 3200, 4750, 7350])
-  seek(tab, 7800)
+  seek(tab, "#playground", 7800)
   expect gaming_pip(tab).0 > 3880 and gaming_pip(tab).1 > 195
   expect_plain_flag(tab)
 }
@@ -248,12 +248,12 @@ test "on a phone the Pips are 24 pixels tall, and the one that's followed has 5 
   tab.resize(390, 800)
   expect_close_view(tab)
   for ms in 0..=7800 by 650 {
-    seek(tab, ms)
+    seek(tab, "#playground", ms)
     expect_close_view(tab)
   }
 
   for press in course.designers_presses {
-    seek(tab, press / millisecond + 450)
+    seek(tab, "#playground", press / millisecond + 450)
     expect gaming_pip(tab).1 > 195
     expect_close_view(tab)
   }

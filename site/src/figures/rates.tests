@@ -1,5 +1,6 @@
 import test_tabs { css, open_tab, wait }
-import ../helpers { attribute_of, number_of, open_still, pip_in, points_of }
+import ../helpers { attribute_of, number_of, open_still, pip_in, points_of, seek, slider_time }
+import ../rules/units { millisecond }
 
 with test_tabs
 
@@ -30,7 +31,7 @@ test "only the laptop's path is flagged, and the flag is inside the floor" {
 
 test "at one moment, each machine shows its latest finished frame" {
   tab = open_still()
-  tab.type(css("#rates [aria-label=Time]"), "1200")
+  seek(tab, "#rates", 120)
   expect tab.texts(css("#rates .time")) == ["0.12 s"]
   expect pip_in(tab, "#rates .machine-laptop") == (40, 50)
   expect pip_in(tab, "#rates .machine-handheld") == (60, 75)
@@ -38,20 +39,19 @@ test "at one moment, each machine shows its latest finished frame" {
 
 test "the figure plays in slow motion, can be paused and sped up, and loops" {
   tab = open_tab("/")
-  now = css("#rates [aria-label=Time]")
   wait(2s)
   tab.click(css("#rates [aria-label=Pause]"))
-  paused_at = tab.value(now).to_int() else panic("the time is a number")
-  expect 4700 <= paused_at <= 5000
+  paused_at = slider_time(tab, "#rates")
+  expect 470 * millisecond <= paused_at <= 500 * millisecond
   wait(1s)
-  expect tab.value(now) == "{paused_at}"
+  expect slider_time(tab, "#rates") == paused_at
 
   tab.click(css("#rates button", text: "Slow motion"))
   tab.click(css("#rates [aria-label=Play]"))
   wait(1s)
-  expect tab.value(now) == "12000"
+  expect slider_time(tab, "#rates") == 1200 * millisecond
   wait(1s)
-  expect 3000 <= (tab.value(now).to_int() else 0) <= 4500
+  expect 300 * millisecond <= slider_time(tab, "#rates") <= 450 * millisecond
 }
 
 test "the laptop can be given another rate, and slower isn't always worse" {

@@ -1,3 +1,6 @@
+// Between them, these take both game loops and both checks, and blend once.
+pub const cure_sets: List<List<Cure>> = [[], [:sweeping], [:fixed_steps], Cure.all]
+
 // In order: the jump, friction, the wall and judder.
 fn statuses(cures: [Cure]) -> List<Status> { Problem.all.map(problem => problem.status(cures)) }
 

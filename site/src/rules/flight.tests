@@ -1,3 +1,4 @@
+import ./cures { cure_sets }
 import ./frames { Frames }
 import ./machines { fastest_rate, slowest_rate }
 import ./units { millisecond }
@@ -63,7 +64,6 @@ test "the game takes a frame to be no longer than the cap, but its picture waits
 }
 
 test "a cap shortens steady frames too, whichever cures are on" {
-  cure_sets: List<List<Cure>> = [[], [:sweeping], [:fixed_steps], Cure.all]
   for cures in cure_sets {
     slow = fly(jumps.usual, cures, with_cap(Pacing { rate: 10 }, 25))
     fast = fly(jumps.usual, cures, Pacing { rate: 40 })

@@ -1,3 +1,4 @@
+import ./cures { cure_sets }
 import ./frames { Frames }
 import ./game_loop { Picture }
 import ./number_helpers { Place, case, case_at }
@@ -82,8 +83,6 @@ test "a frame of 250 ms needs fixed steps under a cap of 100 ms, and no cure und
   tight = case("6 8.8 20 355 155 30 60 250 50")
   expect outcomes(tight, []) == times(37, :landed) and advise(tight) == :no_cure
 }
-
-const cure_sets: List<List<Cure>> = [[], [:sweeping], [:fixed_steps], Cure.all]
 
 test "at every corner of the ranges, she comes down well short of the floor's far end" {
   for corner in 0..512 {

@@ -1,5 +1,5 @@
 import test_tabs { BrowserTab, css, wait }
-import ../helpers { is_inside, number_of, open_still, points_of }
+import ../helpers { cures_on, flip, is_inside, number_of, open_still, points_of, seek, switch }
 
 with test_tabs
 
@@ -11,7 +11,6 @@ fn scroll_to(tab: BrowserTab, stop: Str, y: F64 = 300.0) {
 
 fn outcomes(tab: BrowserTab) -> List<Text> { tab.texts(css("#checkup .outcome")) }
 fn findings(tab: BrowserTab) -> List<Text> { tab.texts(css("#checkup .finding")) }
-fn switch(cure: Str) -> Text { css("#checkup [name={cure}]") }
 
 const by_steps = "Cured by fixed steps"
 
@@ -56,11 +55,11 @@ test "the bars are a step high without blending, and a frame high with it" {
   tab = open_still()
   scroll_to(tab, "leftovers")
   expect number_of(tab, ".move:nth-of-type(3)", "height").round() == 132.0
-  tab.click(switch("blending"))
+  flip(tab, "#checkup", :blending)
   expect number_of(tab, ".move:nth-of-type(3)", "height").round() == 110.0
 
   // The bars begin with the third frame, which ends at 50 ms.
-  tab.type(css("#checkup [aria-label=Time]"), "500")
+  seek(tab, "#checkup", 50)
   expect tab.count(css(".move.current")) == 1
   expect number_of(tab, ".move.current", "x") == 22.0
 }
@@ -68,13 +67,14 @@ test "the bars are a step high without blending, and a frame high with it" {
 test "the reader's switches last until the next stop, and blending goes off with fixed steps" {
   tab = open_still()
   scroll_to(tab, "blending")
-  tab.click(switch("fixed_steps"))
+  flip(tab, "#checkup", :fixed_steps)
   expect outcomes(tab) == ["Broken", "Broken", "Cured by swept checks", "Fine"]
-  expect tab.is_disabled(switch("blending")) and not tab.is_checked(switch("blending"))
+  expect tab.is_disabled(switch("#checkup", :blending))
+    and not tab.is_checked(switch("#checkup", :blending))
   scroll_to(tab, "blending", y: 250.0)
-  expect not tab.is_checked(switch("fixed_steps"))
+  expect not tab.is_checked(switch("#checkup", :fixed_steps))
   scroll_to(tab, "sweeping")
-  expect tab.is_checked(switch("fixed_steps"))
+  expect tab.is_checked(switch("#checkup", :fixed_steps))
 }
 
 test "on a phone the figure stays at the top, and leaves room for the words" {
@@ -158,7 +158,7 @@ test "the figure is pinned just while there's room, and otherwise each copy has 
   tab.resize(320, 454)
   wait(100ms)
   expect tab.count(css(".pinned")) == 0 and tab.count(css(".tour figure")) == 5
-  tab.click(css("#checkup-sweeping [name=sweeping]"))
+  flip(tab, "#checkup-sweeping", :sweeping)
   expect tab.texts(css(".problem-wall .outcome"))
     == ["Broken", "Broken", "Broken", "Broken", "Cured by swept checks"]
 
@@ -183,7 +183,7 @@ test "a reader who turns back right at the next stop has the cures of the one th
   scroll_to(tab, "leftovers")
   scroll_to_border(tab, "sweeping", 801, 0)
   scroll_to(tab, "leftovers")
-  expect outcomes(tab)[2] == "Broken" and not tab.is_checked(switch("sweeping"))
+  expect outcomes(tab)[2] == "Broken" and not tab.is_checked(switch("#checkup", :sweeping))
 }
 
 test "wherever the reader pauses at a border, the stop that they go back to has its own cures" {
@@ -198,7 +198,7 @@ test "wherever the reader pauses at a border, the stop that they go back to has 
         scroll_to_border(tab, Stop.all[i].name, height, below)
         scroll_to(tab, stop.name, y: 200.0)
         expect tab.count(css(".stop-{stop.name}.current")) == 1
-        expect Cure.all.filter(cure => tab.is_checked(switch(cure.name))) == cures_at(stop)
+        expect cures_on(tab, "#checkup") == cures_at(stop)
       }
     }
   }

@@ -93,6 +93,14 @@ test "a higher limit drops nothing, a longer step changes the jump, and Reset un
   expect books(tab)[3] == "80.0 ms" and tab.value("Length of a step") == "20"
 }
 
+test "the shortest step with the lowest limit drops most of the time" {
+  tab = open_still()
+  tab.type("Length of a step", "5")
+  tab.type("Most steps in a frame", "1")
+  expect books(tab) == ["1200.0 ms", "310.0 ms", "0.0 ms", "890.0 ms"]
+  expect tab.texts(css("#books .verdict")) == ["Still in the air."]
+}
+
 test "Reset brings the handle back to the stutter" {
   tab = open_still()
   drag_boundary(tab, "#books", 616.6, 900.0)

@@ -1,7 +1,7 @@
 // What figure 9 makes of a case: its totals, its advice and the time that a try drops. The fields,
 // the row of tries, the picture and the address each have their tests beside them.
 import test_tabs { css }
-import ../helpers { flip, open_still, pip_in, seek }
+import ../helpers { flip, open_still, pip_in, points_of, seek }
 import ../own_jump_helpers { advice, cap, choice, choose_try, sure_from, totals, type_all }
 import ../rules/numbers { Field }
 
@@ -164,6 +164,37 @@ test "a gap of a centimeter under the ledge is still a gap" {
   expect choice(tab) == "Try 49 of 50: Goes through the ledge" and pip_in(tab, "#own") == (515, 0)
 }
 
+test "a long frame takes her through both the floor and a ledge that's sunk into it" {
+  tab = open_still()
+  type_all(tab, "6 8.8 20 200 30 60 60 250 500")
+  expect totals(tab)[1..] == ["Lands in 37 of 50 tries", sure_from(10)]
+  expect advice(tab) == "Ask for fixed steps or swept checks"
+  expect choice(tab) == "Try 38 of 50: Falls through the floor"
+  expect tab.count(css("#own .skip")) == 2 and pip_in(tab, "#own") == (520, -61)
+  flip(tab, "#own", :sweeping)
+  expect totals(tab)[1] == "Lands in 50 of 50 tries"
+}
+
+test "no cure helps a Pip who hits her head on the ledge" {
+  tab = open_still()
+  type_all(tab, "6 8.8 20 100 200 30 60 80 500")
+  expect totals(tab)[..2] == ["Misses the ledge", "Lands in 0 of 45 tries"]
+  expect tab.count(css("#own .cells .missed:nth-child(-n + 42)")) == 42
+  expect tab.count(css("#own .cells .through_floor")) == 3
+  expect choice(tab) == "Try 1 of 45: Misses the ledge"
+  expect points_of(tab, "#own .trail").map(point => point.1).max() == 170
+  expect tab.count(css("#own .skip")) == 0 and pip_in(tab, "#own") == (448, 0)
+  expect advice(tab) == "No cure is enough, so retune the jump"
+}
+
+test "the slowest, floatiest jump at the fastest rate has 540 tries" {
+  set_time_limit(120s)
+  tab = open_still()
+  type_all(tab, "1 15 8 3000 1000 100 144 500 500")
+  expect totals(tab)[..2] == ["Misses the ledge", "Lands in 0 of 540 tries"]
+  expect advice(tab) == "No cure is enough, so retune the jump"
+}
+
 test "with fixed steps, a try says how much time it drops" {
   tab = open_still()
   dropped = css("#own .dropped")
@@ -179,6 +210,12 @@ test "with fixed steps, a try says how much time it drops" {
 
   tab.type("Longest frame", "500")
   expect totals(tab)[1] == "Lands in 38 of 38 tries" and tab.texts(dropped) == ["Drops 400.0 ms"]
+}
+
+test "with fixed steps, a try that drops nothing says so" {
+  tab = open_still()
+  flip(tab, "#own", :fixed_steps)
+  expect tab.texts(css("#own .dropped")) == ["Drops 0.0 ms"]
 }
 
 test "the time that the cap cuts off is said to be dropped, with fixed steps or without" {

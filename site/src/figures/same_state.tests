@@ -53,6 +53,20 @@ test "a machine that dropped too much time hasn't reached a late step" {
   expect rows(tab)[4] == "Your frames, from above not yet – – – –"
 }
 
+test "with the shortest step and the lowest limit, every machine runs one step a frame" {
+  tab = open_still()
+  tab.type("Length of a step", "5")
+  tab.type("Most steps in a frame", "1")
+  tab.type("After step number", "20")
+  expect rows(tab) == [
+    "Gaming PC, 144 fps 20 138.8 ms 0.6000000 m 0.7750000 m 6.800 m/s",
+    "Designer’s desk, 60 fps 20 333.3 ms 0.6000000 m 0.7750000 m 6.800 m/s",
+    "Handheld, 30 fps 20 666.6 ms 0.6000000 m 0.7750000 m 6.800 m/s",
+    "Tired laptop, 15 fps not yet – – – –",
+    "Your frames, from above 20 500.0 ms 0.6000000 m 0.7750000 m 6.800 m/s",
+  ]
+}
+
 test "making the steps longer brings the chosen step back into range" {
   tab = open_still()
   tab.type("After step number", "60")

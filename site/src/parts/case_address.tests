@@ -1,9 +1,10 @@
 // Figure 9's links, the address that follows its case, and the browser's history.
 import random
 import test_tabs { BrowserTab, css, open_blank_tab, open_tab, wait }
-import ../helpers { cures_on, flip, open_still, switch, time_slider }
+import ../helpers { cures_on, flip, open_still, pip_in, seek, switch, time_slider }
 import ../own_jump_helpers {
-  cap, choice, choose_try, copied_link, entries, messages, row, sure_from, totals, type_all,
+  cap, choice, choose_try, copied_link, entries, messages, point_at_try, row, sure_from, totals,
+  type_all,
 }
 
 with test_tabs
@@ -95,6 +96,25 @@ test "a link from before the cap opens with one of 500 ms, whatever had been typ
   expect_unread(open_tab(older.replace("&gravity=9.8", "")))
 }
 
+test "a link's cap and blending reach the picture, and blending leaves the address with fixed steps" {
+  tab = open_still()
+  tab.visit(
+    "/#case?run=6&jump=8.8&gravity=20&distance=355&height=155&thickness=30&rate=60&longest=250"
+      + "&cap=150&try=1&fixed_steps=on&sweeping=off&blending=on"
+  )
+  expect totals(tab)[1] == "Lands in 38 of 38 tries" and choice(tab).starts_with("Try 1 of")
+  expect tab.texts(css("#own .dropped")) == ["Drops 140.0 ms"]
+  for (milliseconds, at) in [(245, (0, 0)), (250, (54, 69))] {
+    seek(tab, "#own", milliseconds)
+    expect pip_in(tab, "#own") == at
+  }
+
+  flip(tab, "#own", :fixed_steps)
+  expect totals(tab)[1] == "Lands in 0 of 37 tries" and choice(tab).starts_with("Try 1 of")
+  expect tab.texts(css("#own .dropped")) == ["Drops 100.0 ms"]
+  expect tab.address().ends_with("cap=150&try=1&fixed_steps=off&sweeping=off&blending=off")
+}
+
 test "an address that isn't a link to a case is left alone" {
   tab = open_tab("/?utm_source=mail#rates")
   expect messages(tab) == [] and not is_in_view(tab)
@@ -122,6 +142,34 @@ test "the address is left alone until figure 9 is changed" {
     tab.visit(opened)
     expect tab.address() == opened
   }
+}
+
+test "a switch that's flipped while an entry is refused reaches the address once that's mended" {
+  tab = open_still()
+  tab.type("Gravity", "")
+  flip(tab, "#own", :sweeping)
+  expect tab.address() == "/"
+  tab.type("Gravity", "9,8")
+  expect totals(tab)[1] == "Lands in 95 of 95 tries"
+  expect tab.address().contains("&gravity=9.8&") and tab.address().contains("&sweeping=on&")
+}
+
+test "an entry that's typed again counts as a change, though the case is the same" {
+  tab = open_still()
+  tab.type("Gravity", "20.0")
+  expect tab.address() == copied_link(tab)
+}
+
+test "the address waits for a first drag to be let go, and follows a later one as it goes" {
+  tab = open_still()
+  point_at_try(tab, 5)
+  tab.pointer_down()
+  expect tab.address() == "/"
+  tab.pointer_up()
+  expect tab.address().contains("&try=5&")
+  point_at_try(tab, 9)
+  tab.pointer_down()
+  expect tab.address().contains("&try=9&")
 }
 
 test "the address follows each change, so a reload keeps it, and one Back leaves them all" {

@@ -117,6 +117,23 @@ test "so does one that comes up from below, in full on a phone, unless it falls 
   expect choice(tab).ends_with("Falls through the floor") and not says_on_top(tab)
 }
 
+test "the sentence about ending on top follows the switches" {
+  set_time_limit(120s)
+  tab = open_still()
+  type_all(tab, "7 10 20 80 100 15 30 100 500")
+  for (tries, rings, end, is_said) in [(26, 2, (672, 0), false), (27, 1, (605, 100), true)] {
+    expect advice(tab) == "Ask for swept checks"
+    expect tab.count(css("#own .skip")) == rings and pip_in(tab, "#own") == end
+    for number in 1..=tries {
+      expect choice(tab) == "Try {number} of {tries}: Goes through the ledge"
+      expect says_on_top(tab) == is_said
+      tab.press_in(row, "right")
+    }
+
+    flip(tab, "#own", :fixed_steps)
+  }
+}
+
 test "whenever she's drawn on top without having landed the page says why, and the row stays put" {
   set_time_limit(120s)
   line = each("3 10 20 50 150 5 30 40", "8 10 20 70 80 35 30 120", "6 10 20 70 80 30 20 250")

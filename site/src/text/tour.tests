@@ -169,6 +169,18 @@ test "the figure is pinned just while there's room, and otherwise each copy has 
   expect outcomes(tab)[2] == "Cured by swept checks"
 }
 
+test "each copy opens with its passage's cures, and a switch changes only its own copy" {
+  tab = open_still()
+  tab.resize(320, 454)
+  wait(100ms)
+  expect tab.texts(css(".problem-judder .outcome"))
+    == ["Fine", "New problem", "New problem", "New problem", "Cured by blending"]
+  before = tab.texts(css(".tour .outcome"))
+  flip(tab, "#checkup-blending", :fixed_steps)
+  expect tab.texts(css(".tour .outcome"))
+    == before[..16] + ["Broken", "Broken", "Cured by swept checks", "Fine"]
+}
+
 // Scrolls until the border above a stop is this far below the middle of the window.
 fn scroll_to_border(tab: BrowserTab, stop: Str, height: Int, below: Int) {
   border = tab.bounding_box(css(".stop-{stop} .trigger")).y.floor()

@@ -4,9 +4,9 @@ import ../parts/frame_strip { FrameStrip, share }
 import ../parts/playback { Transport, playback }
 import ../parts/slider { Slider }
 import ../parts/words { milliseconds }
+import ../rules/essay
 import ../rules/frames { Frames }
 import ../rules/game_loop { FixedRun }
-import ../rules/jump
 import ../rules/ledger { Ledger }
 import ../rules/setup { Setup }
 import ../rules/units { Time }
@@ -14,9 +14,9 @@ import ./jump_scene { JumpOverFrames, tone_of }
 
 // The next figure uses the reader's choices too.
 pub view Books(edit setup: Setup) {
-  live clock = playback(jump.duration, 4)
+  live clock = playback(essay.jump_duration, 4)
   live fixed = @setup.run_on(@setup.frames)
-  live outcome = jump.outcome(@fixed.run)
+  live outcome = essay.jump.outcome(@fixed.run)
   live so_far = @fixed.ledger_at(@clock.now)
 
   <Figure

@@ -6,8 +6,8 @@ import ../parts/playback { Transport, playback }
 import ../parts/scenery { Pip, Solids, across }
 import ../parts/words { Tone }
 import ../rules/cures { Cure, Problem, Status }
+import ../rules/essay
 import ../rules/game_loop { Run }
-import ../rules/jump
 import ../rules/machines { Machine, Trial }
 import ../rules/physics { Scene }
 import ../rules/slide
@@ -15,7 +15,7 @@ import ../rules/units { Time }
 import ./jump_scene { Jumps }
 
 pub view Checkup(id: HtmlName, edit chosen: List<Cure>) {
-  live clock = playback(jump.duration, 4)
+  live clock = playback(essay.jump_duration, 4)
 
   <Figure
     id={id}
@@ -85,7 +85,7 @@ fn describe(problem: Problem, trials: [Trial]) -> Text {
   size = problem.size(trials)
   desk = trials[Int(Machine.desk)].run
   match (problem, size) {
-    (:jump, 0) => "All four peak at {words.meters(jump.peak(desk))}."
+    (:jump, 0) => "All four peak at {words.meters(desk.peak())}."
     (:jump, _) => "Their peaks are {words.centimeters(size)} apart."
     (:friction, 0) => "All four slide {words.meters(slide.distance(desk))}."
     (:friction, _) => "They stop {words.meters(size)} apart."

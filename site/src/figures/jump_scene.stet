@@ -2,6 +2,7 @@
 import ../parts/frame_strip { is_stutter }
 import ../parts/scenery { Backdrop, Curve, Pip, SkipFlags, Solids, Trail, across, down }
 import ../parts/words { Tone }
+import ../rules/essay
 import ../rules/frames { Frames }
 import ../rules/game_loop { Run }
 import ../rules/jump { Outcome }
@@ -12,11 +13,12 @@ import ../rules/units { Time }
 const left = -50
 const width = 820
 
-const true_curve = jump.usual.true_curve()
+const scene = essay.jump.scene()
+const true_curve = essay.jump.true_curve()
 
 view JumpScenery() {
   <Backdrop left={left} right={left + width}/>
-  <Solids solids={jump.scene.solids}/>
+  <Solids solids={scene.solids}/>
   <Curve points={true_curve}/>
   <text x="325" y="-196">"the true curve"</text>
 }
@@ -37,7 +39,7 @@ pub view Jumps(trials: [Trial], time: Time) {
     }
     for trial in trials {
       <g class="machine-{trial.machine.name}">
-        <Pip scene={jump.scene} run={trial.run} time={time}/>
+        <Pip scene={scene} run={trial.run} time={time}/>
       </g>
     }
   </svg>
@@ -70,12 +72,12 @@ pub view JumpOverFrames(frames: Frames, run: Run, time: Time) {
     <path class="threads" d={@threads.join("")}/>
     <Trail states={run.states}/>
     <SkipFlags states={run.states}/>
-    <Pip scene={jump.scene} run={run} time={time}/>
+    <Pip scene={scene} run={run} time={time}/>
   </svg>
 }
 
 // The place in the drawing that's over this time on the strip of frames.
-fn under(time: Time) -> F64 { across(jump.run_speed * time) }
+fn under(time: Time) -> F64 { across(essay.jump.run_speed * time) }
 
 pub table tone_of(outcome: Outcome) -> Tone {
   :landed                             => :good

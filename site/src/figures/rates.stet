@@ -3,16 +3,18 @@ import ../parts/figure { Figure }
 import ../parts/playback { Transport, playback }
 import ../parts/results { Result, Results }
 import ../parts/slider { RateSlider }
-import ../parts/words
-import ../rules/jump
+import ../parts/words { Tone }
+import ../rules/essay
+import ../rules/frames { Rate }
 import ../rules/machines { Machine, Trial }
 import ./jump_scene { Jumps, tone_of }
 
 pub view Rates() {
   var laptop_rate: Int = Machine.laptop.rate
 
-  live clock = playback(jump.duration, 4)
-  live trials = machines.plain_trials(jump.scene, jump.duration, laptop_rate: @laptop_rate)
+  live clock = playback(essay.jump_duration, 4)
+  live trials =
+    machines.plain_trials(essay.jump.scene(), essay.jump_duration, laptop_rate: @laptop_rate)
 
   <Figure
     id="rates"
@@ -26,14 +28,19 @@ pub view Rates() {
     <Results trials={@trials} describe={describe}/>
     <RateSlider
       rate={edit @laptop_rate}
-      tone_at={rate => tone_of(jump.outcome(machines.plain_run(jump.scene, jump.duration, rate)))}
+      tone_at={tone_at}
       legend="Green rates land, amber ones miss, and red ones go through something solid."
     />
   </Figure>
 }
 
+fn tone_at(rate: Rate) -> Tone {
+  run = machines.plain_run(essay.jump.scene(), essay.jump_duration, rate)
+  tone_of(essay.jump.outcome(run))
+}
+
 fn describe(trial: Trial) -> Result {
-  outcome = jump.outcome(trial.run)
-  shortfall = words.centimeters(jump.true_peak - jump.peak(trial.run))
+  outcome = essay.jump.outcome(trial.run)
+  shortfall = words.centimeters(essay.jump.true_peak() - trial.run.peak())
   Result { verdict: outcome.label, tone: tone_of(outcome), detail: "Peaks {shortfall} too low" }
 }

@@ -4,8 +4,8 @@ import extra/data_table
 import ../parts/figure { Figure }
 import ../parts/slider { Slider }
 import ../parts/words
+import ../rules/essay
 import ../rules/game_loop { Run }
-import ../rules/jump
 import ../rules/machines { Machine }
 import ../rules/setup { Setup }
 import ../rules/units { millisecond }
@@ -16,7 +16,7 @@ pub Row is fields.Fields
 pub view SameState(setup: Setup) {
   var step = 17
 
-  live last_step = jump.duration / (setup.step_ms * millisecond)
+  live last_step = essay.jump_duration / (setup.step_ms * millisecond)
   live runs = Machine.all.map(
     machine => ("{machine.label}, {machine.rate} fps", setup.run_at(machine))
   ) + [("Your frames, from above", setup.run_on(setup.frames).run)]

@@ -5,6 +5,7 @@ import ../parts/frame_strip { FrameStrip }
 import ../parts/playback { Transport, playback }
 import ../parts/readout { Readout, Readouts }
 import ../parts/words
+import ../rules/essay
 import ../rules/frames { Frames }
 import ../rules/game_loop
 import ../rules/jump { Outcome }
@@ -16,15 +17,15 @@ table Dare | goals: List<Outcome> | label: Str             | from_ms: Int | to_m
   floor    | [:through_floor]     | "go through the floor" | 400          | 770
 }
 
-const first_frames = jump.stutter(200, 260)
+const first_frames = essay.stutter(200, 260)
 
 pub view Stutter() {
   var frames: Frames = first_frames
   var found = Set<Outcome>()
 
-  live clock = playback(jump.duration, 4)
-  live run = game_loop.run_per_frame(jump.scene, @frames, :end_point)
-  live outcome = jump.outcome(@run)
+  live clock = playback(essay.jump_duration, 4)
+  live run = game_loop.run_per_frame(essay.jump.scene(), @frames, :end_point)
+  live outcome = essay.jump.outcome(@run)
 
   <Figure
     id="stutter"
@@ -40,7 +41,10 @@ pub view Stutter() {
       <Readout label="Pip" text={@outcome.label} tone={tone_of(@outcome)}/>
       <Readout label="Longest frame" text={words.milliseconds(@frames.length(@frames.longest()))}/>
       <Readout label="Frame counter says" text="{@frames.average_rate()} fps"/>
-      <Readout label="Peaks too low by" text={words.centimeters(jump.true_peak - jump.peak(@run))}/>
+      <Readout
+        label="Peaks too low by"
+        text={words.centimeters(essay.jump.true_peak() - @run.peak())}
+      />
     </Readouts>
     // This comes and goes during a drag, so it has to be below the strip.
     if @outcome == :grounded {
@@ -59,7 +63,7 @@ pub view Stutter() {
           <button
             class="link"
             aria-label="Show me how to {dare.label}"
-            on.click={@frames = jump.stutter(dare.from_ms, dare.to_ms)}
+            on.click={@frames = essay.stutter(dare.from_ms, dare.to_ms)}
           >
             "show me"
           </button>

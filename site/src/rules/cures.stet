@@ -1,11 +1,11 @@
 // The three cures, and what happens to each problem under them. Nothing here says which cure is
 // for which problem. That's found out by running the scenes.
 import ./dash { Dash }
+import ./essay
 import ./frames { Frames }
 import ./game_loop {
   Run, follows_frames, is_flagged_truly, is_paced, is_placed, is_stepped, shows_each_update,
 }
-import ./jump
 import ./ledger { Stepping }
 import ./machines { Machine, Trial }
 import ./physics { Check, Scene }
@@ -107,15 +107,15 @@ pub fn Problem.scene(self) -> Scene {
   claim result.is_sound()
 
   match self {
-    :jump => jump.scene
+    :jump => essay.jump.scene()
     :friction => slide.scene(:per_update(slide.usual_friction))
     :wall => Dash {}.scene()
-    :judder => Scene { ..jump.scene, solids: [dash.track], presses: [] }
+    :judder => Scene { ..essay.jump.scene(), solids: [dash.track], presses: [] }
   }
 }
 
 pub fn Problem.trials(self, cures: [Cure]) -> List<Trial> {
-  spec duration = if self == :friction { slide.duration } else { jump.duration }
+  spec duration = if self == :friction { slide.duration } else { essay.jump_duration }
   claim result.size == Machine.all.size
   claim every trial in result {
     obeys(trial.run, cures, @scene(), Frames.steady(trial.rate, duration))
@@ -125,14 +125,14 @@ pub fn Problem.trials(self, cures: [Cure]) -> List<Trial> {
     every trial in result { trial.run.states == result[0].run.states }
   }
 
-  trials_with(cures, @scene(), if self == :friction { slide.duration } else { jump.duration })
+  trials_with(cures, @scene(), if self == :friction { slide.duration } else { essay.jump_duration })
 }
 
 // How bad the problem is, where 0 means that it's gone. That's the difference between machines for
 // the jump and the slide, the machines that skip the wall, and the desk's frames that stand still.
 pub fn Problem.size(self, trials: [Trial]) -> Int {
   match self {
-    :jump => spread(trials.map(trial => jump.peak(trial.run)))
+    :jump => spread(trials.map(trial => trial.run.peak()))
     :friction => spread(trials.map(trial => slide.distance(trial.run)))
     :wall => trials.count(trial => trial.run.skip_count() > 0)
     :judder => drawn_moves(trials[Int(Machine.desk)].run).count(move => move == 0)

@@ -25,5 +25,5 @@ test "blending cures only the judder" {
 
 test "all three together cure everything, and every machine makes the ledge" {
   expect statuses(Cure.all) == [by_steps, by_steps, :cured(:sweeping), :cured(:blending)]
-  expect Problem.jump.trials(Cure.all).all(trial => jump.outcome(trial.run) == :landed)
+  expect Problem.jump.trials(Cure.all).all(trial => essay.jump.outcome(trial.run) == :landed)
 }

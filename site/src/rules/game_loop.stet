@@ -260,6 +260,11 @@ pub fn Run.picture_at(self, time: Time) -> Picture {
 
 pub fn Run.last_state(self) -> State { @states[@states.size - 1] }
 
+// The highest place that any update left her in.
+pub fn Run.peak(self) -> Length {
+  @states.map(state => state.at.y).max() else panic("a run has its first state")
+}
+
 // How many times the run went through a solid.
 pub fn Run.skip_count(self) -> Int {
   claim result >= 0 and (result == 0) == @states.all(state => state.skips.is_empty())

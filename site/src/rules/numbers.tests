@@ -1,3 +1,5 @@
+import ./essay
+
 fn with_entry(field: Field, entry: Str) -> Entries {
   var entries = first_entries()
   entries[Int(field)] = entry
@@ -12,9 +14,9 @@ test "the first numbers are figure 1's jump, but for where its floor and ledge e
   expect numbers.rate() == 60 and numbers.long_frame() == 80 * millisecond
   expect numbers.cap() == 500 * millisecond
   expect numbers.jump() == Jump {
-    ..jump.usual,
-    floor: Solid { ..jump.floor, right: far_end },
-    ledge: Solid { ..jump.ledge, right: far_end },
+    ..essay.jump,
+    floor: Solid { ..essay.jump.floor, right: far_end },
+    ledge: Solid { ..essay.jump.ledge, right: far_end },
   }
 }
 

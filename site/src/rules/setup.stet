@@ -1,14 +1,14 @@
 // The jump with every cure on, under the frames and the steps that the reader chooses.
 import ./cures
+import ./essay
 import ./frames { Frames }
 import ./game_loop { FixedRun, Run, is_flagged_truly, is_paced, is_placed, is_stepped }
-import ./jump
 import ./ledger { Stepping }
 import ./machines { Machine }
 import ./units { millisecond }
 
 pub data Setup {
-  frames: Frames = jump.stutter(200, 390),
+  frames: Frames = essay.stutter(200, 390),
   step_ms: Int = cures.stepping.step / millisecond,
   most_steps: Int = cures.stepping.most_steps,
 }
@@ -16,8 +16,8 @@ pub data Setup {
 // The run has the reader's steps and limit, and it's swept and blended.
 spec fn Setup.is_obeyed(self, run: Run, frames: Frames) -> Bool {
   step = @step_ms * millisecond
-  is_stepped(run.states, jump.scene, step, :swept)
-    and is_flagged_truly(run.states, jump.scene, :swept)
+  is_stepped(run.states, essay.jump.scene(), step, :swept)
+    and is_flagged_truly(run.states, essay.jump.scene(), :swept)
     and is_paced(run, frames, Stepping { step, most_steps: @most_steps })
     and run.pictures.all(picture => is_placed(picture, run.states, step, true))
 }
@@ -32,14 +32,14 @@ pub fn Setup.run_on(self, frames: Frames) -> FixedRun {
   claim every state in result.run.states { state.skips.is_empty() }
 
   stepping = Stepping { step: @step_ms * millisecond, most_steps: @most_steps }
-  game_loop.run_fixed(jump.scene, frames, :swept, stepping, is_blended: true)
+  game_loop.run_fixed(essay.jump.scene(), frames, :swept, stepping, is_blended: true)
 }
 
 // The same jump on one of the four machines, in place of the reader's frames.
 pub fn Setup.run_at(self, machine: Machine) -> Run {
-  claim @is_obeyed(result, Frames.steady(machine.rate, jump.duration))
+  claim @is_obeyed(result, Frames.steady(machine.rate, essay.jump_duration))
 
-  @run_on(Frames.steady(machine.rate, jump.duration)).run
+  @run_on(Frames.steady(machine.rate, essay.jump_duration)).run
 }
 
 // After the same step, every machine has the state that the reader's own frames give.

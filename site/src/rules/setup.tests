@@ -12,14 +12,16 @@ test "whatever the reader chooses, Pip is never drawn in a solid or below the fl
   for (from, to) in drags { setup.frames = setup.frames.dragged(from, to) }
 
   for run in Machine.all.map(machine => setup.run_at(machine)) + [setup.run_on(setup.frames).run] {
-    expect run.pictures.all(picture => picture.at.y >= 0 and jump.scene.is_clear(picture.at))
+    expect run.pictures.all(
+      picture => picture.at.y >= 0 and essay.jump.scene().is_clear(picture.at)
+    )
   }
 }
 
 test "at every length of step, the outcome is the same on all four machines" {
   for step_ms in 5..=50 {
     setup = Setup { step_ms, most_steps: 20 }
-    outcomes = Machine.all.map(machine => jump.outcome(setup.run_at(machine)))
+    outcomes = Machine.all.map(machine => essay.jump.outcome(setup.run_at(machine)))
     expect outcomes == List.filled(4, outcomes[0]) and outcomes[0] is :landed | :missed
   }
 }

@@ -1,42 +1,11 @@
 // A jump that's played until Pip is down, however many frames that takes.
 import ./cures { Cure, check_under, stepping }
-import ./frames { Rate }
 import ./game_loop { Picture, Run, is_flagged_truly, is_placed_by, is_stepped, picture_of }
 import ./jump as jumps { Jump }
 import ./ledger { Ledger, steps_between }
+import ./pacing { Pacing }
 import ./physics { Check, Scene, State }
-import ./units { Time, second, speed_per_tick }
-
-pub data LongFrame { frame: Int, length: Time } where length > 0
-
-// The most that an engine lets a frame count for.
-pub type Cap = Time where it > 0
-
-// A steady rate's frames, without end. A long frame takes the place of one of them.
-pub data Pacing { rate: Rate, long: LongFrame? = none, cap: Cap? = none }
-
-// How long the player waits.
-pub fn Pacing.length(self, frame: Int) -> Time {
-  require frame >= 0
-  claim result > 0
-
-  if @long is some(long) and long.frame == frame { return long.length }
-  (frame + 1) * second / @rate - frame * second / @rate
-}
-
-// How long the game takes the frame to have been.
-pub fn Pacing.capped(self, frame: Int) -> Time {
-  require frame >= 0
-  claim result == if @cap is some(cap) and @length(frame) > cap { cap } else { @length(frame) }
-
-  length = @length(frame)
-  if @cap is some(cap) { min(length, cap) } else { length }
-}
-
-// The game's clock, after this many frames.
-spec fn Pacing.game_time(self, frames: Int) -> Time {
-  if frames <= 0 { 0 } else { @game_time(frames - 1) + @capped(frames - 1) }
-}
+import ./units { Time, speed_per_tick }
 
 // The pictures go by the player's clock. The game's is behind that by `cut`, which is all that the
 // cap took off the frames. With fixed steps there are books too, as they stood after the last
@@ -94,8 +63,8 @@ spec fn follows_pacing(run: Run, scene: Scene, pacing: Pacing, check: Check) -> 
 }
 
 // The steps that are due in a frame, by the game's clock.
-spec fn Pacing.steps_in(self, frame: Int) -> Int {
-  steps_between(stepping, @game_time(frame), @game_time(frame + 1))
+spec fn steps_in(pacing: Pacing, frame: Int) -> Int {
+  steps_between(stepping, pacing.game_time(frame), pacing.game_time(frame + 1))
 }
 
 // Each frame runs the steps that are due, but the last stops at the one that leaves her down. The
@@ -105,11 +74,11 @@ spec fn follows_books(run: Run, books: Ledger, pacing: Pacing, is_blended: Bool)
   (before, last) = (run.pictures[count - 1], run.pictures[count])
   books.stepping == stepping
     and books.elapsed == pacing.game_time(count)
-    and books.steps == before.updates + pacing.steps_in(count - 1)
+    and books.steps == before.updates + steps_in(pacing, count - 1)
     and before.updates < last.updates <= books.steps
     and run.pictures[0].updates == 0
     and every i in 1..count {
-      run.pictures[i].updates - run.pictures[i - 1].updates == pacing.steps_in(i - 1)
+      run.pictures[i].updates - run.pictures[i - 1].updates == steps_in(pacing, i - 1)
     }
     and every i in 0..count {
       is_placed_by(pacing.game_time(i), run.pictures[i], run.states, stepping.step, is_blended)
@@ -149,7 +118,7 @@ pub fn fly(jump: Jump, cures: [Cure], pacing: Pacing) -> Flight {
   claim ends_when_down(result.run.states, jump) and is_paced_by(result.run, pacing)
   claim is_flagged_truly(result.run.states, jump.scene(), check)
   claim accounts_for_time(result, pacing)
-  claim if pacing.cap is some(cap) { keeps_to_cap(result, cap) }
+  claim keeps_to_cap(result, pacing.cap)
 
   // Each cure is in force if it was chosen, and not otherwise.
   claim (result.books is not none) == cures.has(:fixed_steps)
@@ -250,10 +219,10 @@ spec fn leads_up_to(pictures: [Picture], ledger: Ledger, cut: Time, pacing: Paci
     and pictures[0].updates == 0
     and ledger.elapsed == pacing.game_time(pictures.size)
     and ledger.elapsed + cut == last.time + pacing.length(pictures.size - 1)
-    and ledger.steps == last.updates + pacing.steps_in(pictures.size - 1)
+    and ledger.steps == last.updates + steps_in(pacing, pictures.size - 1)
     and every i in 1..pictures.size {
       pictures[i].time == pictures[i - 1].time + pacing.length(i - 1)
-        and pictures[i].updates - pictures[i - 1].updates == pacing.steps_in(i - 1)
+        and pictures[i].updates - pictures[i - 1].updates == steps_in(pacing, i - 1)
     }
     and every later in 0..pictures.size {
       every earlier in 0..later { pictures[earlier].time < pictures[later].time }

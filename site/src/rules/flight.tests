@@ -1,23 +1,12 @@
 import ./cures { cure_sets }
 import ./essay
-import ./frames { Frames }
 import ./machines { fastest_rate, slowest_rate }
-import ./units { millisecond }
-
-fn long_frame(rate: Rate, frame: Int, milliseconds: Int) -> Pacing {
-  Pacing { rate, long: LongFrame { frame, length: milliseconds * millisecond } }
-}
-
-test "a long frame takes one frame's place, and the others keep their lengths" {
-  steady = Frames.steady(60, second).lengths()
-  expect List.filled_by(60, frame => Pacing { rate: 60 }.length(frame)) == steady
-  expect List.filled_by(60, frame => long_frame(60, 3, 80).length(frame))
-    == steady[..3] + [800] + steady[4..]
-}
+import ./pacing { long_frame, steady, with_cap }
+import ./units { millisecond, second }
 
 test "at every steady rate, the flight is figure 1's jump until she's down, and has its verdict" {
   for rate in slowest_rate..=fastest_rate {
-    flown = fly(essay.jump, [], Pacing { rate }).run
+    flown = fly(essay.jump, [], steady(rate)).run
     laptop = machines.plain_run(essay.jump.scene(), essay.jump_duration, rate)
     expect flown.states == laptop.states[..flown.states.size]
     expect essay.jump.outcome(flown) == essay.jump.outcome(laptop)
@@ -25,7 +14,7 @@ test "at every steady rate, the flight is figure 1's jump until she's down, and 
 }
 
 test "a flight ends with the update that lands her, or takes her through the floor" {
-  landing = fly(essay.jump, [], Pacing { rate: 60 })
+  landing = fly(essay.jump, [], steady(60))
   expect landing.frame_count() == 37 and landing.run.last_state().at.y == essay.jump.ledge.top
   fall = fly(essay.jump, [], long_frame(60, 1, 500)).run
   expect fall.states.map(state => state.at.y < 0).count(is_under => is_under) == 1
@@ -47,14 +36,10 @@ test "with fixed steps, a long frame drops the steps that it can't run" {
 }
 
 test "blending draws her a step behind, but the last picture has her where she landed" {
-  run = fly(essay.jump, [:fixed_steps, :blending], Pacing { rate: 100 }).run
+  run = fly(essay.jump, [:fixed_steps, :blending], steady(100)).run
   expect run.pictures[5].at.x == essay.jump.run_speed * 30 * millisecond
   expect run.picture_at(2 * second).at == run.last_state().at
   expect run.last_state().at.y == essay.jump.ledge.top
-}
-
-fn with_cap(pacing: Pacing, milliseconds: Int) -> Pacing {
-  Pacing { ..pacing, cap: milliseconds * millisecond }
 }
 
 test "the game takes a frame to be no longer than the cap, but its picture waits for all of it" {
@@ -66,8 +51,8 @@ test "the game takes a frame to be no longer than the cap, but its picture waits
 
 test "a cap shortens steady frames too, whichever cures are on" {
   for cures in cure_sets {
-    slow = fly(essay.jump, cures, with_cap(Pacing { rate: 10 }, 25))
-    fast = fly(essay.jump, cures, Pacing { rate: 40 })
+    slow = fly(essay.jump, cures, with_cap(steady(10), 25))
+    fast = fly(essay.jump, cures, steady(40))
     expect slow.run.states == fast.run.states and slow.books == fast.books
     expect slow.run.pictures
       == fast.run.pictures.map(picture => Picture { ..picture, time: 4 * picture.time })

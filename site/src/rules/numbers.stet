@@ -1,8 +1,8 @@
 // The nine numbers that a designer types in, and the jump that they describe.
-import ./flight { Cap }
 import ./frames { Rate }
 import ./geometry { Solid }
 import ./jump { Jump }
+import ./pacing { Cap }
 import ./units { Length, Time, centimeter, meter, meter_per_second, millisecond }
 
 pub type Number = Decimal(1)

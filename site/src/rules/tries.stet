@@ -1,12 +1,13 @@
 // Nobody knows when a player's long frame came, so it's tried in the place of each frame in turn.
 // Here the tries count from 0, as the frames do.
 import ./cures { Cure }
-import ./flight { Flight, LongFrame, Pacing, fly, keeps_to_cap }
+import ./flight { Flight, fly, keeps_to_cap }
 import ./frames { Rate }
 import ./geometry { is_buried }
 import ./jump { Outcome }
 import ./machines { fastest_rate, slowest_rate }
 import ./numbers as entered { Numbers }
+import ./pacing { LongFrame, Pacing }
 
 spec fn stays_out_of_solids(flight: Flight, numbers: Numbers) -> Bool {
   every state in flight.run.states { not is_buried(state.at, numbers.jump().scene().solids) }

@@ -91,8 +91,8 @@ pub view OwnJump() {
             on.commit={@is_changed = true}
           >
             <span class="verdict tone-{tone_of(@tried[@shown]).name}">{@tried[@shown].label}</span>
-            if flight.books is not none or flight.cut > 0 {
-              <span class="dropped">"Drops {words.milliseconds(flight.dropped())}"</span>
+            if @chosen.has(:fixed_steps) or flight.dropped > 0 {
+              <span class="dropped">"Drops {words.milliseconds(flight.dropped)}"</span>
             }
           </TryRow>
           <Totals numbers={numbers} chosen={@chosen} tried={@tried}/>

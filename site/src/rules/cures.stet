@@ -35,7 +35,7 @@ spec fn obeys(run: Run, cures: [Cure], scene: Scene, frames: Frames) -> Bool {
   is_stepped(run.states, scene, stepping.step, check)
     and is_paced(run, frames, stepping)
     and run.pictures.all(
-      picture => is_placed(picture, run.states, stepping.step, cures.has(:blending))
+      picture => is_placed(picture, picture.time, run.states, stepping.step, cures.has(:blending))
     )
 }
 

@@ -1,22 +1,18 @@
 // A jump that's played until Pip is down, however many frames that takes.
 import ./cures { Cure, check_under, stepping }
-import ./game_loop { Picture, Run, is_flagged_truly, is_placed_by, is_stepped, picture_of }
+import ./game_loop { Picture, Run, is_flagged_truly, is_placed, is_stepped, picture_of }
 import ./jump as jumps { Jump }
 import ./ledger { Ledger, steps_between }
 import ./pacing { Pacing }
 import ./physics { Check, Scene, State }
 import ./units { Time, speed_per_tick }
 
-// The pictures go by the player's clock. The game's is behind that by `cut`, which is all that the
-// cap took off the frames. With fixed steps there are books too, as they stood after the last
-// frame, and they have only the time that the game was given.
-pub data Flight { run: Run, cut: Time, books: Ledger? = none }
+// The pictures go by the player's clock. `dropped` is the time that the player waited and the game
+// will never simulate, whether the cap cut it off or the limit on steps did.
+pub data Flight { run: Run, dropped: Time }
 
 pub fn Flight.frame_count(self) -> Int { @run.pictures.size - 1 }
 pub fn Flight.duration(self) -> Time { @run.pictures[@frame_count()].time }
-
-// The time that the player waited, and that the game will never simulate.
-pub fn Flight.dropped(self) -> Time { @cut + (@books?.dropped else 0) }
 
 // Whether the update left her standing, or took her through the floor.
 fn is_down(jump: Jump, scene: Scene, state: State) -> Bool {
@@ -67,48 +63,51 @@ spec fn steps_in(pacing: Pacing, frame: Int) -> Int {
   steps_between(stepping, pacing.game_time(frame), pacing.game_time(frame + 1))
 }
 
+// The steps that count as simulated. The last frame's all count, though they stop once she's down.
+spec fn steps_counted(run: Run, pacing: Pacing) -> Int {
+  last_frame = run.pictures.size - 2
+  run.pictures[last_frame].updates + steps_in(pacing, last_frame)
+}
+
 // Each frame runs the steps that are due, but the last stops at the one that leaves her down. The
-// books still have the whole of that frame, up to the cap.
-spec fn follows_books(run: Run, books: Ledger, pacing: Pacing, is_blended: Bool) -> Bool {
+// earlier pictures are blended by the game's clock, and not the player's.
+spec fn runs_due_steps(run: Run, pacing: Pacing, is_blended: Bool) -> Bool {
   count = run.pictures.size - 1
-  (before, last) = (run.pictures[count - 1], run.pictures[count])
-  books.stepping == stepping
-    and books.elapsed == pacing.game_time(count)
-    and books.steps == before.updates + steps_in(pacing, count - 1)
-    and before.updates < last.updates <= books.steps
+  run.pictures[count - 1].updates < run.pictures[count].updates <= steps_counted(run, pacing)
     and run.pictures[0].updates == 0
     and every i in 1..count {
       run.pictures[i].updates - run.pictures[i - 1].updates == steps_in(pacing, i - 1)
     }
     and every i in 0..count {
-      is_placed_by(pacing.game_time(i), run.pictures[i], run.states, stepping.step, is_blended)
+      is_placed(run.pictures[i], pacing.game_time(i), run.states, stepping.step, is_blended)
     }
 }
 
-// All that the player waited is simulated, carried over or dropped. The game is given its share of
-// each frame, and the rest is cut.
-spec fn accounts_for_time(flight: Flight, pacing: Pacing) -> Bool {
-  kept = if flight.books is some(books) {
-    books.steps * stepping.step + books.carried
+// All that the player waited is simulated, carried over or dropped. The game uses no more than the
+// cap gave it, and without fixed steps it simulates all of that.
+spec fn accounts_for_time(flight: Flight, pacing: Pacing, has_steps: Bool) -> Bool {
+  given = pacing.game_time(flight.frame_count())
+  (simulated, carried) = if has_steps {
+    (steps_counted(flight.run, pacing) * stepping.step, given % stepping.step)
   } else {
-    flight.run.states[flight.run.states.size - 1].time
+    (flight.run.states[flight.run.states.size - 1].time, 0)
   }
 
-  flight.duration() == kept + flight.dropped()
-    and flight.duration() == pacing.game_time(flight.frame_count()) + flight.cut
-    and flight.cut >= 0
+  flight.duration() == simulated + carried + flight.dropped
+    and simulated + carried <= given <= flight.duration()
+    and (has_steps or simulated == given)
 }
 
 // Nobody is shown a move that their engine's cap would have prevented. An update is as long as the
 // player's wait or the cap, whichever is less, and no frame runs more steps than the cap can hold.
-pub spec fn keeps_to_cap(flight: Flight, cap: Time) -> Bool {
+pub spec fn keeps_to_cap(flight: Flight, cures: [Cure], cap: Time) -> Bool {
   (states, pictures) = (flight.run.states, flight.run.pictures)
   every frame in 0..flight.frame_count() {
     (before, after) = (pictures[frame], pictures[frame + 1])
-    if flight.books is none {
-      states[frame + 1].time - states[frame].time == min(after.time - before.time, cap)
-    } else {
+    if cures.has(:fixed_steps) {
       after.updates - before.updates <= cap.ceil_div(stepping.step)
+    } else {
+      states[frame + 1].time - states[frame].time == min(after.time - before.time, cap)
     }
   }
 }
@@ -117,14 +116,13 @@ pub fn fly(jump: Jump, cures: [Cure], pacing: Pacing) -> Flight {
   spec check = check_under(cures)
   claim ends_when_down(result.run.states, jump) and is_paced_by(result.run, pacing)
   claim is_flagged_truly(result.run.states, jump.scene(), check)
-  claim accounts_for_time(result, pacing)
-  claim keeps_to_cap(result, pacing.cap)
+  claim accounts_for_time(result, pacing, cures.has(:fixed_steps))
+  claim keeps_to_cap(result, cures, pacing.cap)
 
   // Each cure is in force if it was chosen, and not otherwise.
-  claim (result.books is not none) == cures.has(:fixed_steps)
-  claim if result.books is some(books) {
+  claim if cures.has(:fixed_steps) {
     is_stepped(result.run.states, jump.scene(), stepping.step, check)
-      and follows_books(result.run, books, pacing, cures.has(:blending))
+      and runs_due_steps(result.run, pacing, cures.has(:blending))
   } else {
     follows_pacing(result.run, jump.scene(), pacing, check)
   }
@@ -137,8 +135,8 @@ pub fn fly(jump: Jump, cures: [Cure], pacing: Pacing) -> Flight {
 fn fly_per_frame(jump: Jump, pacing: Pacing, check: Check) -> Flight {
   claim ends_when_down(result.run.states, jump) and is_paced_by(result.run, pacing)
   claim is_flagged_truly(result.run.states, jump.scene(), check)
-  claim result.books is none and follows_pacing(result.run, jump.scene(), pacing, check)
-  claim accounts_for_time(result, pacing)
+  claim follows_pacing(result.run, jump.scene(), pacing, check)
+  claim accounts_for_time(result, pacing, false)
 
   scene = jump.scene()
   var states: List<State> = [scene.first_state()]
@@ -168,15 +166,15 @@ fn fly_per_frame(jump: Jump, pacing: Pacing, check: Check) -> Flight {
     Picture { time: boundaries[i], at: states[i].at, updates: i }
   })
 
-  Flight { run: Run(states, pictures), cut }
+  Flight { run: Run(states, pictures), dropped: cut }
 }
 
 fn fly_fixed(jump: Jump, pacing: Pacing, check: Check, is_blended: Bool) -> Flight {
   claim ends_when_down(result.run.states, jump) and is_paced_by(result.run, pacing)
   claim is_flagged_truly(result.run.states, jump.scene(), check)
   claim is_stepped(result.run.states, jump.scene(), stepping.step, check)
-  claim result.books is some(books) and follows_books(result.run, books, pacing, is_blended)
-  claim accounts_for_time(result, pacing)
+  claim runs_due_steps(result.run, pacing, is_blended)
+  claim accounts_for_time(result, pacing, true)
 
   scene = jump.scene()
   var ledger = Ledger(stepping)
@@ -192,7 +190,7 @@ fn fly_fixed(jump: Jump, pacing: Pacing, check: Check, is_blended: Bool) -> Flig
     invariant pictures.is_empty()
       or not is_down(jump, scene, states[pictures[pictures.size - 1].updates])
     invariant every i, picture in pictures {
-      is_placed_by(pacing.game_time(i), picture, states, stepping.step, is_blended)
+      is_placed(picture, pacing.game_time(i), states, stepping.step, is_blended)
     }
 
     (waited, given) = (pacing.length(pictures.size), pacing.capped(pictures.size))
@@ -205,7 +203,7 @@ fn fly_fixed(jump: Jump, pacing: Pacing, check: Check, is_blended: Bool) -> Flig
   // This one isn't blended, or it would leave her in the air for good.
   last = states.size - 1
   pictures.push(Picture { time: ledger.elapsed + cut, at: states[last].at, updates: last })
-  Flight { run: Run(states, pictures), cut, books: ledger }
+  Flight { run: Run(states, pictures), dropped: cut + ledger.dropped }
 }
 
 // The pictures are those of each boundary before the one that the ledger has got to.

@@ -28,11 +28,11 @@ test "a first frame that takes the whole jump is the whole flight" {
 
 test "with fixed steps, a long frame drops the steps that it can't run" {
   dropped = [(0, 250), (1, 250), (0, 500), (0, 100), (37, 250)].map(((frame, length)) => {
-    fly(essay.jump, [:fixed_steps], long_frame(60, frame, length)).books?.dropped
+    fly(essay.jump, [:fixed_steps], long_frame(60, frame, length)).dropped
   })
 
   expect dropped == [1400, 1600, 4000, 0, 1600]
-  expect fly(essay.jump, [], long_frame(60, 0, 250)).books is none
+  expect fly(essay.jump, [], long_frame(60, 0, 250)).dropped == 0
 }
 
 test "blending draws her a step behind, but the last picture has her where she landed" {
@@ -46,24 +46,24 @@ test "the game takes a frame to be no longer than the cap, but its picture waits
   capped = fly(essay.jump, [], with_cap(long_frame(50, 1, 250), 50))
   expect capped.run.states == fly(essay.jump, [], long_frame(50, 1, 50)).run.states
   expect capped.run.pictures[..4].map(picture => picture.time) == [0, 200, 2700, 2900]
-  expect capped.dropped() == 200 * millisecond
+  expect capped.dropped == 200 * millisecond
 }
 
 test "a cap shortens steady frames too, whichever cures are on" {
   for cures in cure_sets {
     slow = fly(essay.jump, cures, with_cap(steady(10), 25))
     fast = fly(essay.jump, cures, steady(40))
-    expect slow.run.states == fast.run.states and slow.books == fast.books
+    expect slow.run.states == fast.run.states and fast.dropped == 0
     expect slow.run.pictures
       == fast.run.pictures.map(picture => Picture { ..picture, time: 4 * picture.time })
-    expect slow.dropped() == 3 * fast.duration()
+    expect slow.dropped == 3 * fast.duration()
   }
 }
 
 // Of 250 ms, a cap of 150 cuts 100. That leaves seven steps, of which the limit drops two.
 test "with fixed steps, what the cap cuts is dropped along with the steps that can't be run" {
   dropped = [250, 249, 150, 50].map(cap => {
-    fly(essay.jump, [:fixed_steps], with_cap(long_frame(60, 0, 250), cap)).dropped()
+    fly(essay.jump, [:fixed_steps], with_cap(long_frame(60, 0, 250), cap)).dropped
   })
 
   expect dropped == [1400, 1410, 1400, 2000]

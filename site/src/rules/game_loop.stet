@@ -115,15 +115,10 @@ pub spec fn is_paced(run: Run, frames: Frames, stepping: Stepping) -> Bool {
 }
 
 // A picture is at its latest state. If it's blended, it's between that and the state before, as
-// far as the clock has got into the next step.
-pub spec fn is_placed(picture: Picture, states: [State], step: Time, is_blended: Bool) -> Bool {
-  is_placed_by(picture.time, picture, states, step, is_blended)
-}
-
-// It's the game's clock that counts, which a cap on frames puts behind the picture's own time.
-pub spec fn is_placed_by(
-  clock: Time,
+// far as the game's `clock` has got into the next step.
+pub spec fn is_placed(
   picture: Picture,
+  clock: Time,
   states: [State],
   step: Time,
   is_blended: Bool,
@@ -173,7 +168,7 @@ pub fn run_fixed(
   // What's drawn agrees with the books and the states.
   claim is_paced(result.run, frames, stepping)
   claim every picture in result.run.pictures {
-    is_placed(picture, result.run.states, stepping.step, is_blended)
+    is_placed(picture, picture.time, result.run.states, stepping.step, is_blended)
   }
 
   var ledger = Ledger(stepping)
@@ -226,7 +221,7 @@ pub proof fn same_state_at_any_frame_rate(
 
 pub fn picture_of(states: [State], ledger: Ledger, is_blended: Bool) -> Picture {
   claim result.time == ledger.elapsed and result.updates == ledger.steps
-  claim is_placed(result, states, ledger.stepping.step, is_blended)
+  claim is_placed(result, ledger.elapsed, states, ledger.stepping.step, is_blended)
 
   latest = states[ledger.steps].at
   previous = states[max(0, ledger.steps - 1)].at

@@ -19,7 +19,7 @@ spec fn Setup.is_obeyed(self, run: Run, frames: Frames) -> Bool {
   is_stepped(run.states, essay.jump.scene(), step, :swept)
     and is_flagged_truly(run.states, essay.jump.scene(), :swept)
     and is_paced(run, frames, Stepping { step, most_steps: @most_steps })
-    and run.pictures.all(picture => is_placed(picture, run.states, step, true))
+    and run.pictures.all(picture => is_placed(picture, picture.time, run.states, step, true))
 }
 
 pub fn Setup.run_on(self, frames: Frames) -> FixedRun {

@@ -14,13 +14,13 @@ spec fn stays_out_of_solids(flight: Flight, numbers: Numbers) -> Bool {
 }
 
 fn fly_steadily(numbers: Numbers, cures: [Cure], rate: Rate) -> Flight {
-  claim keeps_to_cap(result, numbers.cap()) and stays_out_of_solids(result, numbers)
+  claim keeps_to_cap(result, cures, numbers.cap()) and stays_out_of_solids(result, numbers)
 
   fly(numbers.jump(), cures, Pacing { rate, cap: numbers.cap() })
 }
 
 pub fn fly_try(numbers: Numbers, cures: [Cure], frame: Int) -> Flight {
-  claim keeps_to_cap(result, numbers.cap()) and stays_out_of_solids(result, numbers)
+  claim keeps_to_cap(result, cures, numbers.cap()) and stays_out_of_solids(result, numbers)
 
   long = LongFrame { frame, length: numbers.long_frame() }
   fly(numbers.jump(), cures, Pacing { rate: numbers.rate(), long, cap: numbers.cap() })

@@ -7,6 +7,8 @@ import ./pacing { Pacing }
 import ./physics { Check, Scene, State }
 import ./units { Time, speed_per_tick }
 
+part flight_loops, flight_gravity
+
 // The pictures go by the player's clock. `dropped` is the time that the player waited and the game
 // will never simulate, whether the cap cut it off or the limit on steps did.
 pub data Flight { run: Run, dropped: Time }
@@ -132,119 +134,6 @@ pub fn fly(jump: Jump, cures: [Cure], pacing: Pacing) -> Flight {
   fly_per_frame(jump, pacing, chosen)
 }
 
-fn fly_per_frame(jump: Jump, pacing: Pacing, check: Check) -> Flight {
-  claim ends_when_down(result.run.states, jump) and is_paced_by(result.run, pacing)
-  claim is_flagged_truly(result.run.states, jump.scene(), check)
-  claim follows_pacing(result.run, jump.scene(), pacing, check)
-  claim accounts_for_time(result, pacing, false)
-
-  scene = jump.scene()
-  var states: List<State> = [scene.first_state()]
-  var boundaries: List<Time> = [0], cut = 0
-  while not is_down(jump, scene, states[states.size - 1]) {
-    // The states are the flight so far, and each has a boundary by the player's clock.
-    invariant is_in_flight(states, jump) and is_flagged_truly(states, scene, check)
-    invariant boundaries.size == states.size and boundaries[0] == 0
-
-    // The game's clock is behind the player's by what has been cut.
-    invariant states[states.size - 1].time == pacing.game_time(states.size - 1)
-    invariant cut >= 0 and boundaries[states.size - 1] == states[states.size - 1].time + cut
-    invariant every n in 1..states.size {
-      states[n] == scene.update(states[n - 1], pacing.capped(n - 1), check)
-        and states[n].time == states[n - 1].time + pacing.capped(n - 1)
-        and boundaries[n] == boundaries[n - 1] + pacing.length(n - 1)
-    }
-
-    frame = states.size - 1
-    (waited, given) = (pacing.length(frame), pacing.capped(frame))
-    states.push(scene.update(states[frame], given, check))
-    boundaries.push(boundaries[frame] + waited)
-    cut += waited - given
-  }
-
-  pictures = List.filled_by(states.size, i => {
-    Picture { time: boundaries[i], at: states[i].at, updates: i }
-  })
-
-  Flight { run: Run(states, pictures), dropped: cut }
-}
-
-fn fly_fixed(jump: Jump, pacing: Pacing, check: Check, is_blended: Bool) -> Flight {
-  claim ends_when_down(result.run.states, jump) and is_paced_by(result.run, pacing)
-  claim is_flagged_truly(result.run.states, jump.scene(), check)
-  claim is_stepped(result.run.states, jump.scene(), stepping.step, check)
-  claim runs_due_steps(result.run, pacing, is_blended)
-  claim accounts_for_time(result, pacing, true)
-
-  scene = jump.scene()
-  var ledger = Ledger(stepping)
-  var states: List<State> = [scene.first_state()]
-  var pictures = List<Picture>(), cut = 0
-  while not is_down(jump, scene, states[states.size - 1]) {
-    // The states are the flight so far. They keep up with the books until she's down.
-    invariant is_in_flight(states, jump) and is_flagged_truly(states, scene, check)
-    invariant is_stepped(states, scene, stepping.step, check)
-    invariant ledger.stepping == stepping and states.size <= ledger.steps + 1
-    invariant states.size == ledger.steps + 1 or is_down(jump, scene, states[states.size - 1])
-    invariant leads_up_to(pictures, ledger, cut, pacing)
-    invariant pictures.is_empty()
-      or not is_down(jump, scene, states[pictures[pictures.size - 1].updates])
-    invariant every i, picture in pictures {
-      is_placed(picture, pacing.game_time(i), states, stepping.step, is_blended)
-    }
-
-    (waited, given) = (pacing.length(pictures.size), pacing.capped(pictures.size))
-    pictures.push(Picture { ..picture_of(states, ledger, is_blended), time: ledger.elapsed + cut })
-    _ = ledger.enter(given)
-    cut += waited - given
-    step_until_down(edit states, jump, scene, check, ledger.steps)
-  }
-
-  // This one isn't blended, or it would leave her in the air for good.
-  last = states.size - 1
-  pictures.push(Picture { time: ledger.elapsed + cut, at: states[last].at, updates: last })
-  Flight { run: Run(states, pictures), dropped: cut + ledger.dropped }
-}
-
-// The pictures are those of each boundary before the one that the ledger has got to.
-spec fn leads_up_to(pictures: [Picture], ledger: Ledger, cut: Time, pacing: Pacing) -> Bool {
-  if pictures.is_empty() {
-    return ledger.elapsed == 0 and ledger.steps == 0 and cut == 0
-  }
-
-  last = pictures[pictures.size - 1]
-  pictures[0].time == 0
-    and pictures[0].updates == 0
-    and ledger.elapsed == pacing.game_time(pictures.size)
-    and ledger.elapsed + cut == last.time + pacing.length(pictures.size - 1)
-    and ledger.steps == last.updates + steps_in(pacing, pictures.size - 1)
-    and every i in 1..pictures.size {
-      pictures[i].time == pictures[i - 1].time + pacing.length(i - 1)
-        and pictures[i].updates - pictures[i - 1].updates == steps_in(pacing, i - 1)
-    }
-    and every later in 0..pictures.size {
-      every earlier in 0..later { pictures[earlier].time < pictures[later].time }
-    }
-}
-
-// Runs steps until there have been this many in all, or she's down.
-fn step_until_down(edit states: List<State>, jump: Jump, scene: Scene, check: Check, steps: Int) {
-  proved require scene == jump.scene() and is_in_flight(states, jump) and states.size <= steps + 1
-  proved require is_flagged_truly(states, scene, check)
-    and is_stepped(states, scene, stepping.step, check)
-  claim is_in_flight(states, jump) and is_flagged_truly(states, scene, check)
-  claim is_stepped(states, scene, stepping.step, check)
-  claim old states.size <= states.size <= steps + 1 and states[..old states.size] == old states
-  claim states.size == steps + 1 or is_down(jump, scene, states[states.size - 1])
-
-  while states.size <= steps and not is_down(jump, scene, states[states.size - 1]) {
-    invariant is_in_flight(states, jump) and is_flagged_truly(states, scene, check)
-    invariant is_stepped(states, scene, stepping.step, check)
-
-    states.push(scene.update(states[states.size - 1], stepping.step, check))
-  }
-}
-
 // A flight always comes to a verdict.
 pub proof fn never_still_in_the_air(jump: Jump, cures: [Cure], pacing: Pacing) {
   claim if fly(jump, cures, pacing) returns flight {
@@ -277,41 +166,4 @@ pub proof fn same_states_in_every_try(
       )
     }
   }
-}
-
-// Between any two of a flight's states, her climb falls by what gravity gives, to within 1 mm/s.
-// The first state counts as having the jump's speed.
-pub proof fn climb_follows_gravity(jump: Jump, cures: [Cure], pacing: Pacing, from: Int, to: Int) {
-  require jump.gravity > 0 and jump.scene().is_standing(jump.scene().start)
-
-  claim if fly(jump, cures, pacing) returns flight {
-    if is_free_flight(flight.run.states, jump, from, to) {
-      (one, other) = (flight.run.states[from], flight.run.states[to])
-      fall = (if from == 0 { jump.jump_speed } else { one.climb }) - other.climb
-      (fall * speed_per_tick - jump.gravity * (other.time - one.time)).abs() < speed_per_tick
-    }
-  }
-
-  if fly(jump, cures, pacing) returns flight {
-    if is_free_flight(flight.run.states, jump, from, to) {
-      losses_add_up(flight.run.states, jump, from, to)
-    }
-  }
-}
-
-// She left the floor, and didn't hit her head between these two states.
-spec fn is_free_flight(states: [State], jump: Jump, from: Int, to: Int) -> Bool {
-  0 <= from < to < states.size
-    and states[1].climb > 0
-    and every n in from..to { not jump.scene().is_under_ceiling(states[n].at) }
-}
-
-proof fn losses_add_up(states: [State], jump: Jump, from: Int, to: Int) {
-  require is_in_flight(states, jump) and is_free_flight(states, jump, from, to)
-  require jump.scene().is_standing(jump.scene().start)
-  claim (if from == 0 { jump.jump_speed } else { states[from].climb }) - states[to].climb
-    == jump.gravity * states[to].time / speed_per_tick
-      - jump.gravity * states[from].time / speed_per_tick
-
-  if from < to - 1 { losses_add_up(states, jump, from, to - 1) }
 }

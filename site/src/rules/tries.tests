@@ -99,6 +99,7 @@ test "at every corner of the ranges, she comes down well short of the floor's fa
   }
 }
 
+// This is why flight_loops.stet and game_loop.stet each have loops of their own.
 test "any try is what the essay's own loops make of its capped frames, until she's down" (
   places: [Place; 9],
   when: Place,

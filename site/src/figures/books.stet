@@ -3,14 +3,14 @@ import ../parts/figure { Figure }
 import ../parts/frame_strip { FrameStrip, share }
 import ../parts/playback { Transport, playback }
 import ../parts/slider { Slider }
-import ../parts/words { milliseconds }
+import ../parts/words { milliseconds, tone_of }
 import ../rules/essay
 import ../rules/frames { Frames }
 import ../rules/game_loop { FixedRun }
 import ../rules/ledger { Ledger }
 import ../rules/setup { Setup }
 import ../rules/units { Time }
-import ./jump_scene { JumpOverFrames, tone_of }
+import ./jump_scene { JumpOverFrames }
 
 // The next figure uses the reader's choices too.
 pub view Books(edit setup: Setup) {

@@ -1,11 +1,9 @@
 // What the figures of the jump have in common.
 import ../parts/frame_strip { is_stutter }
 import ../parts/scenery { Backdrop, Curve, Pip, SkipFlags, Solids, Trail, across, down }
-import ../parts/words { Tone }
 import ../rules/essay
 import ../rules/frames { Frames }
 import ../rules/game_loop { Run }
-import ../rules/jump { Outcome }
 import ../rules/machines { Trial }
 import ../rules/units { Time }
 
@@ -78,9 +76,3 @@ pub view JumpOverFrames(frames: Frames, run: Run, time: Time) {
 
 // The place in the drawing that's over this time on the strip of frames.
 fn under(time: Time) -> F64 { across(essay.jump.run_speed * time) }
-
-pub table tone_of(outcome: Outcome) -> Tone {
-  :landed                             => :good
-  :missed or :grounded or :unfinished => :warn
-  :through_ledge or :through_floor    => :bad
-}

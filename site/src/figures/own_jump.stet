@@ -7,15 +7,13 @@ import ../parts/number_fields { NumberFields }
 import ../parts/playback { Transport, playback }
 import ../parts/readout { Readout, Readouts }
 import ../parts/try_row { TryRow }
-import ../parts/words { Tone }
+import ../parts/words { Tone, tone_of }
 import ../rules/cures { Cure, stepping }
-import ../rules/jump { Outcome }
 import ../rules/link { Link }
 import ../rules/machines { fastest_rate }
 import ../rules/numbers as entered { Entries, Numbers }
-import ../rules/tries { Advice }
+import ../rules/tries { Advice, Verdict }
 import ../rules/units { millisecond }
-import ./jump_scene { tone_of }
 import ./try_picture { TryPicture }
 
 pub view OwnJump() {
@@ -30,8 +28,7 @@ pub view OwnJump() {
   var is_changed = false
 
   live numbers = Numbers.read(@entries)
-  live tried = @numbers.map(numbers => tries.outcomes(numbers, @chosen)) else []
-  live on_top = @numbers.map(numbers => tries.ending_on_top(numbers, @chosen, @tried)) else []
+  live tried = @numbers.map(numbers => tries.verdicts(numbers, @chosen)) else []
   live shown = @picked else tries.first_to_show(@tried)
   live flight = @numbers.map(numbers => tries.fly_try(numbers, @chosen, @shown))
   live fragment =
@@ -85,12 +82,10 @@ pub view OwnJump() {
           <Transport clock={@clock}/>
           <TryRow
             tried={@tried}
-            on_top={@on_top}
             shown={@shown}
             on.choose={@picked = value}
             on.commit={@is_changed = true}
           >
-            <span class="verdict tone-{tone_of(@tried[@shown]).name}">{@tried[@shown].label}</span>
             if @chosen.has(:fixed_steps) or flight.dropped > 0 {
               <span class="dropped">"Drops {words.milliseconds(flight.dropped)}"</span>
             }
@@ -108,9 +103,9 @@ pub view OwnJump() {
   </Figure>
 }
 
-view Totals(numbers: Numbers, chosen: [Cure], tried: [Outcome]) {
+view Totals(numbers: Numbers, chosen: [Cure], tried: [Verdict]) {
   live steady = tries.steady_outcome(numbers, chosen, numbers.rate())
-  live landings = tried.count(outcome => outcome == :landed)
+  live landings = tried.count(verdict => verdict.outcome == :landed)
   live lowest = tries.lowest_sure_rate(numbers, chosen)
 
   <Readouts>

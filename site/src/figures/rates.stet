@@ -3,11 +3,11 @@ import ../parts/figure { Figure }
 import ../parts/playback { Transport, playback }
 import ../parts/results { Result, Results }
 import ../parts/slider { RateSlider }
-import ../parts/words { Tone }
+import ../parts/words { Tone, tone_of }
 import ../rules/essay
 import ../rules/frames { Rate }
 import ../rules/machines { Machine, Trial }
-import ./jump_scene { Jumps, tone_of }
+import ./jump_scene { Jumps }
 
 pub view Rates() {
   var laptop_rate: Int = Machine.laptop.rate

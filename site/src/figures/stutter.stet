@@ -4,12 +4,12 @@ import ../parts/figure { Figure }
 import ../parts/frame_strip { FrameStrip }
 import ../parts/playback { Transport, playback }
 import ../parts/readout { Readout, Readouts }
-import ../parts/words
+import ../parts/words { tone_of }
 import ../rules/essay
 import ../rules/frames { Frames }
 import ../rules/game_loop
 import ../rules/jump { Outcome }
-import ./jump_scene { JumpOverFrames, tone_of }
+import ./jump_scene { JumpOverFrames }
 
 table Dare | goals: List<Outcome> | label: Str             | from_ms: Int | to_ms: Int {
   miss     | [:missed, :grounded] | "miss the ledge"       | 200          | 350

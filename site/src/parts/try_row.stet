@@ -1,27 +1,22 @@
 // A row of tries, colored by verdict, from which the reader chooses with a pointer or the keys.
 import icons { Icon }
 import ../rules/jump { Outcome }
+import ../rules/tries { Verdict }
+import ./words { tone_of }
 
 // `before` is the choice to go back to if a finger turns out to be scrolling the page.
 data Grab { pointer: Int, before: Int }
 
 const on_top_note = "She ends on top, but going through doesn't count as landing"
 
-// `on_top` says which tries get that note. `shown` is a position in `tried`, and `children` go
-// beside its number. `on.choose` follows a drag as it goes, and `on.commit` says that the reader
-// has ended up with another try.
-pub view TryRow(
-  tried: [Outcome],
-  on_top: [Bool],
-  shown: Int,
-  on.choose: Int,
-  on.commit,
-  children: view(),
-) {
+// `shown` is a position in `tried`, and `children` go after its verdict. `on.choose` follows a drag
+// as it goes, and `on.commit` says that the reader has ended up with another try.
+pub view TryRow(tried: [Verdict], shown: Int, on.choose: Int, on.commit, children: view()) {
   var grab: Grab? = none
 
   live last = tried.size - 1
   live title = "Try {shown + 1} of {tried.size}"
+  live verdict = tried[shown]
 
   fn choose(position: Int) {
     chosen = position.clamp(0, @last)
@@ -66,10 +61,11 @@ pub view TryRow(
     <div class="choice">
       <p>
         <b class="which">{@title}</b>
+        <span class="verdict tone-{tone_of(@verdict.outcome).name}">{@verdict.outcome.label}</span>
         children()
-        if on_top.has(true) {
+        if tried.any(each => each.ends_on_top) {
           <span class="on-top" data-note={on_top_note}>
-            if on_top[shown] { {on_top_note} }
+            if @verdict.ends_on_top { {on_top_note} }
           </span>
         }
       </p>
@@ -100,14 +96,14 @@ pub view TryRow(
       aria-valuemin="1"
       aria-valuemax={tried.size}
       aria-valuenow={shown + 1}
-      aria-valuetext="{@title}: {tried[shown].label}{if on_top[shown] { ". {on_top_note}" } else { "" }}"
+      aria-valuetext="{@title}: {@verdict.outcome.label}{if @verdict.ends_on_top { ". {on_top_note}" } else { "" }}"
       on.pointerdown={start(event)}
       on.pointermove={follow(event)}
       on.pointerup={finish(event, false)}
       on.pointercancel={finish(event, true)}
       on.keydown={press(event)}
     >
-      for i, outcome in tried key i { <i class={outcome.name}></i> }
+      for i, each in tried key i { <i class={each.outcome.name}></i> }
       <span
         class="marker"
         style.left="{100.0 * (F64(shown) + 0.5) / F64(tried.size)}%"
@@ -115,7 +111,7 @@ pub view TryRow(
       ></span>
     </div>
     <ul class="legend">
-      for outcome in Outcome.all if tried.has(outcome) {
+      for outcome in Outcome.all if tried.any(each => each.outcome == outcome) {
         <li><i class={outcome.name}></i>{outcome.label}</li>
       }
     </ul>

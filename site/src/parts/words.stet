@@ -1,4 +1,5 @@
-// Measurements, as the reader sees them.
+// Measurements and results, as the reader sees them.
+import ../rules/jump { Outcome }
 import ../rules/units {
   Length, Speed, Time, centimeter, meter, meter_per_second, millisecond, second,
 }
@@ -23,3 +24,9 @@ expect meters(19_055_540) == "1.91 m" and centimeters(1_448_714) == "14 cm"
 
 // Whether a result is what the designer wanted.
 pub type Tone = good | warn | bad
+
+pub table tone_of(outcome: Outcome) -> Tone {
+  :landed                             => :good
+  :missed or :grounded or :unfinished => :warn
+  :through_ledge or :through_floor    => :bad
+}

@@ -4,7 +4,7 @@ import ./cures { Cure }
 import ./flight { Flight, fly, keeps_to_cap }
 import ./frames { Rate }
 import ./geometry { is_buried }
-import ./jump { Outcome }
+import ./jump as jumps { Outcome }
 import ./machines { fastest_rate, slowest_rate }
 import ./numbers as entered { Numbers }
 import ./pacing { LongFrame, Pacing }
@@ -39,7 +39,7 @@ pub fn steady_outcome(numbers: Numbers, cures: [Cure], rate: Rate) -> Outcome {
   numbers.jump().outcome(fly_steadily(numbers, cures, rate).run)
 }
 
-fn try_outcome(numbers: Numbers, cures: [Cure], frame: Int) -> Outcome {
+spec fn try_outcome(numbers: Numbers, cures: [Cure], frame: Int) -> Outcome {
   numbers.jump().outcome(fly_try(numbers, cures, frame).run)
 }
 
@@ -50,32 +50,32 @@ pub fn count(numbers: Numbers, cures: [Cure]) -> Int {
   fly_steadily(numbers, cures, numbers.rate()).frame_count()
 }
 
-pub fn outcomes(numbers: Numbers, cures: [Cure]) -> List<Outcome> {
+// `ends_on_top` is for a try that goes through the ledge, and yet ends standing on it.
+pub data Verdict { outcome: Outcome, ends_on_top: Bool }
+
+pub fn verdicts(numbers: Numbers, cures: [Cure]) -> List<Verdict> {
   claim result.size == count(numbers, cures)
-  claim every frame, outcome in result { outcome == try_outcome(numbers, cures, frame) }
+  claim every frame, verdict in result { verdict.outcome == try_outcome(numbers, cures, frame) }
 
-  List.filled_by(count(numbers, cures), frame => try_outcome(numbers, cures, frame))
-}
-
-// Whether each try goes through the ledge, and yet ends standing on it. `tried` has their outcomes.
-pub fn ending_on_top(numbers: Numbers, cures: [Cure], tried: [Outcome]) -> List<Bool> {
-  List.filled_by(tried.size, frame => {
-    tried[frame] == :through_ledge
-      and fly_try(numbers, cures, frame).run.last_state().at.y == numbers.jump().ledge.top
+  List.filled_by(count(numbers, cures), frame => {
+    (jump, run) = (numbers.jump(), fly_try(numbers, cures, frame).run)
+    outcome = jump.outcome(run)
+    ends_on_top = outcome == :through_ledge and run.last_state().at.y == jump.ledge.top
+    Verdict { outcome, ends_on_top }
   })
 }
 
 // The first try that doesn't land, or else the first.
-pub fn first_to_show(tried: [Outcome]) -> Int {
-  claim if tried.all(outcome => outcome == :landed) {
+pub fn first_to_show(tried: [Verdict]) -> Int {
+  claim if tried.all(verdict => verdict.outcome == :landed) {
     result == 0
   } else {
     0 <= result < tried.size
-      and tried[result] != :landed
-      and every n in 0..result { tried[n] == :landed }
+      and tried[result].outcome != :landed
+      and every n in 0..result { tried[n].outcome == :landed }
   }
 
-  tried.find_where(outcome => outcome != :landed) else 0
+  tried.find_where(verdict => verdict.outcome != :landed) else 0
 }
 
 // The lowest rate from which she lands at every steady rate up to the fastest, if there's one.
@@ -159,5 +159,5 @@ fn is_enough(numbers: Numbers, cures: [Cure]) -> Bool {
   claim result == lands_under(numbers, cures)
 
   steady_outcome(numbers, cures, numbers.rate()) == :landed
-    and outcomes(numbers, cures).all(outcome => outcome == :landed)
+    and verdicts(numbers, cures).all(verdict => verdict.outcome == :landed)
 }

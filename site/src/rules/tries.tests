@@ -4,16 +4,20 @@ import ./game_loop { Picture }
 import ./number_helpers { Place, case, case_at }
 import ./units { Time, millisecond, second }
 
+fn outcomes(numbers: Numbers, cures: [Cure]) -> List<Outcome> {
+  verdicts(numbers, cures).map(verdict => verdict.outcome)
+}
+
 fn times(how_many: Int, outcome: Outcome) -> List<Outcome> { List.filled(how_many, outcome) }
 
 test "a frame of 80 ms breaks figure 1's jump in one place, and one of 70 ms in none" {
   first = case("6 8.8 20 355 155 30 60 80")
   expect outcomes(first, []) == times(36, :landed) + [:through_ledge]
-  expect first_to_show(outcomes(first, [])) == 36 and lowest_sure_rate(first, []) == 39
+  expect first_to_show(verdicts(first, [])) == 36 and lowest_sure_rate(first, []) == 39
   expect advise(first) == :either
 
   milder = case("6 8.8 20 355 155 30 60 70")
-  expect outcomes(milder, []) == times(37, :landed) and first_to_show(outcomes(milder, [])) == 0
+  expect outcomes(milder, []) == times(37, :landed) and first_to_show(verdicts(milder, [])) == 0
   expect advise(milder) == :no_cure
 }
 
@@ -52,7 +56,9 @@ test "a high ledge has no cure, and a low thin one needs swept checks" {
   low = case("6 8.8 20 355 100 10 60 100")
   tried = outcomes(low, [])
   expect tried.size == 44 and tried.count(outcome => outcome == :landed) == 38
-  expect first_to_show(tried) == 38 and tried[38] == :through_floor and advise(low) == :sweeping
+  expect first_to_show(verdicts(low, [])) == 38
+    and tried[38] == :through_floor
+    and advise(low) == :sweeping
 }
 
 test "a jump under real gravity, and one that takes 486 frames" {
@@ -90,8 +96,9 @@ test "at every corner of the ranges, she comes down well short of the floor's fa
     for chosen in cure_sets {
       last = count(numbers, chosen) - 1
       for frame in [0, last / 2, last] {
-        expect fly_try(numbers, chosen, frame).run.last_state().at.x < entered.far_end * 2 / 3
-        expect try_outcome(numbers, chosen, frame) != :unfinished
+        run = fly_try(numbers, chosen, frame).run
+        expect run.last_state().at.x < entered.far_end * 2 / 3
+        expect numbers.jump().outcome(run) != :unfinished
       }
 
       expect numbers.jump().true_curve().size >= 2

@@ -1,5 +1,5 @@
 // Figure 9 checks a designer's own jump on a player's machine, and says which cures to ask for.
-import ../parts/case_address { CaseAddress }
+import ../parts/case_address { case_address }
 import ../parts/copy_link { CopyLink }
 import ../parts/cure_switches { CureSwitches }
 import ../parts/figure { Figure }
@@ -8,11 +8,12 @@ import ../parts/playback { Transport, playback }
 import ../parts/readout { Readout, Readouts }
 import ../parts/try_row { TryRow }
 import ../parts/words { Tone, tone_of }
+import ../rules/case { Case }
 import ../rules/cures { Cure, stepping }
 import ../rules/link { Link }
 import ../rules/machines { fastest_rate }
 import ../rules/numbers as entered { Entries, Numbers }
-import ../rules/tries { Advice, Verdict }
+import ../rules/tries { Advice }
 import ../rules/units { millisecond }
 import ./try_picture { TryPicture }
 
@@ -24,16 +25,11 @@ pub view OwnJump() {
   var picked: Int? = none
   var is_link_bad = false
 
-  // Whether the reader has made a case of their own since they came to this address.
-  var is_changed = false
-
+  // These are none while an entry is refused, and then there's nothing to play.
   live numbers = Numbers.read(@entries)
-  live tried = @numbers.map(numbers => tries.verdicts(numbers, @chosen)) else []
-  live shown = @picked else tries.first_to_show(@tried)
-  live flight = @numbers.map(numbers => tries.fly_try(numbers, @chosen, @shown))
-  live fragment =
-    @numbers.map(numbers => Link { numbers, chosen: @chosen, shown: @shown }.fragment())
-  live end = @flight.map(flight => flight.duration()) else 0
+  live case = @numbers.map(numbers => Case(numbers, @chosen))
+  live showing = @case?.showing(@picked)
+  live end = @showing?.flight.duration() else 0
   live clock = playback(@end, 3)
 
   // Tries differ in length. A playback that's paused at the end of one shows the end of the next.
@@ -45,10 +41,12 @@ pub view OwnJump() {
     @previous_end = @end
   }
 
+  live address = case_address(@showing?.fragment, on.open: open(value))
+
   fn start_afresh() {
     @picked = none
     @is_link_bad = false
-    if @numbers is not none { @is_changed = true }
+    @address.note_change()
   }
 
   fn open(found: Link?) {
@@ -58,7 +56,6 @@ pub view OwnJump() {
     @is_link_bad = found is none
   }
 
-  <CaseAddress fragment={@fragment} is_changed={edit @is_changed} on.open={open(value)}/>
   <Figure
     id="own"
     number={9}
@@ -76,25 +73,30 @@ pub view OwnJump() {
         <NumberFields entries={edit @entries}/>
         <CureSwitches chosen={edit @chosen}/>
       </div>
-      if @numbers is some(numbers) and @flight is some(flight) and @fragment is some(fragment) {
+      if @showing is some(showing) {
         <div class="findings">
-          <TryPicture jump={numbers.jump()} run={flight.run} long_frame={@shown} time={@clock.now}/>
+          <TryPicture
+            jump={showing.case.numbers.jump()}
+            run={showing.flight.run}
+            long_frame={showing.shown}
+            time={@clock.now}
+          />
           <Transport clock={@clock}/>
           <TryRow
-            tried={@tried}
-            shown={@shown}
+            tried={showing.case.tried}
+            shown={showing.shown}
             on.choose={@picked = value}
-            on.commit={@is_changed = true}
+            on.commit={@address.note_change()}
           >
-            if @chosen.has(:fixed_steps) or flight.dropped > 0 {
-              <span class="dropped">"Drops {words.milliseconds(flight.dropped)}"</span>
+            if showing.dropped_to_mention() is some(dropped) {
+              <span class="dropped">"Drops {words.milliseconds(dropped)}"</span>
             }
           </TryRow>
-          <Totals numbers={numbers} chosen={@chosen} tried={@tried}/>
+          <Totals case={showing.case}/>
         </div>
         <div class="conclusion">
-          <Recommendation numbers={numbers}/>
-          <CopyLink fragment={fragment}/>
+          <Recommendation numbers={showing.case.numbers}/>
+          <CopyLink fragment={showing.fragment}/>
         </div>
       } else {
         <p class="blank">"The results will be back when every number is in its range."</p>
@@ -103,22 +105,24 @@ pub view OwnJump() {
   </Figure>
 }
 
-view Totals(numbers: Numbers, chosen: [Cure], tried: [Verdict]) {
-  live steady = tries.steady_outcome(numbers, chosen, numbers.rate())
-  live landings = tried.count(verdict => verdict.outcome == :landed)
-  live lowest = tries.lowest_sure_rate(numbers, chosen)
+view Totals(case: Case) {
+  live rate = case.numbers.rate()
+  live steady = tries.steady_outcome(case.numbers, case.chosen, @rate)
+  live count = case.tried.size
+  live landings = case.tried.count(verdict => verdict.outcome == :landed)
+  live lowest = tries.lowest_sure_rate(case.numbers, case.chosen)
 
   <Readouts>
-    <Readout label="At a steady {numbers.rate()} fps" text={@steady.label} tone={tone_of(@steady)}/>
+    <Readout label="At a steady {@rate} fps" text={@steady.label} tone={tone_of(@steady)}/>
     <Readout
       label="With the long frame"
-      text="Lands in {@landings} of {tried.size.with_noun("try", "tries")}"
-      tone={if @landings == tried.size { :good } else if @landings > 0 { :warn } else { :bad }}
+      text="Lands in {@landings} of {@count.with_noun("try", "tries")}"
+      tone={if @landings == @count { :good } else if @landings > 0 { :warn } else { :bad }}
     />
-    if @lowest is some(rate) {
+    if @lowest is some(lowest) {
       <Readout
         label="On other machines"
-        text="Lands at every steady rate from {rate} to {fastest_rate} fps"
+        text="Lands at every steady rate from {lowest} to {fastest_rate} fps"
       />
     } else {
       <Readout label="On other machines" text="Doesn't land at a steady {fastest_rate} fps"/>

@@ -1,4 +1,4 @@
-// Keeps figure 9's case and the page's address in step. It draws nothing.
+// Keeps figure 9's case and the page's address in step.
 import browser
 import ../rules/link { Link }
 
@@ -7,11 +7,19 @@ import ../rules/link { Link }
 const most_recent_writes = 80
 const time_to_forget_write = 500ms
 
-// `fragment` is none while an entry is refused. The address is left as the reader came to it until
-// `is_changed` is set. `on.open` gets none for a link that can't be read.
-pub view CaseAddress(fragment: Text?, edit is_changed: Bool, on.open: Link?) {
+// `fragment` is none while an entry is refused. `on.open` gets none for a link that can't be read.
+pub helper case_address(fragment: Text?, on.open: Link?) {
   var last_good = fragment else ""
   var recent_writes = 0
+
+  // Each address is left as the reader came to it until they make a case of their own. From then
+  // on, it follows the last good case.
+  var is_changed = false
+
+  // For when the reader has typed, flipped a switch or ended up with another try.
+  pub fn note_change() {
+    if fragment is not none { @is_changed = true }
+  }
 
   task follow_case {
     restart on fragment, @is_changed

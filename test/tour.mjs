@@ -7,11 +7,16 @@ import { createServer } from "node:http"
 import { tmpdir } from "node:os"
 import { extname, join } from "node:path"
 
-// Each is a width, a height and a font size. Some have to keep the figure in place as they scroll.
-const named = [[260, 443, 16], [320, 454, 16], [500, 520, 16], [390, 664, 24], [360, 560, 20]]
+// Each window is a width, a height and a font size.
+// In these, a pinned figure would cover the words.
+const cramped = [[260, 443, 16], [320, 454, 16], [500, 520, 16], [390, 664, 24], [360, 560, 20]]
+
+// In these, the figure has to stay pinned as the words scroll.
 const roomy = [[390, 800, 16], [1280, 860, 16], [320, 545, 16], [390, 800, 20], [1280, 720, 24]]
+
+// These may get either layout, so long as everything can be read.
 const shapes = [[260, 440], [441, 440], [320, 535], [600, 700], [720, 700], [1366, 650]]
-const others = [16, 20, 24].flatMap(font => shapes.map(shape => [...shape, font]))
+const shapesInEachFont = [16, 20, 24].flatMap(font => shapes.map(shape => [...shape, font]))
 
 // This runs in the page. It scrolls as a reader would, and lists whatever they couldn't see.
 async function readTour(mustStayPinned) {
@@ -107,7 +112,7 @@ try {
     await new Promise(done => setTimeout(done, 50))
   }
 
-  for (const size of [...named, ...roomy, ...others]) {
+  for (const size of [...cramped, ...roomy, ...shapesInEachFont]) {
     const [width, height, font] = size
     await send("Page.setFontSizes", { fontSizes: { standard: font } })
     await send("Emulation.setDeviceMetricsOverride", { width, height, deviceScaleFactor: 1, mobile: false })

@@ -6,13 +6,13 @@ import ./figures/playground { Playground }
 import ./figures/rates { Rates }
 import ./figures/same_state { SameState }
 import ./figures/stutter { Stutter }
+import ./figures/tour { Tour }
 import ./figures/wall { Wall }
 import ./parts/copy_link { BrowserCopier, Copier }
 import ./rules/setup { Setup }
 import ./text/ending
 import ./text/field_guide { FieldGuide }
 import ./text/problems
-import ./text/tour { Tour }
 
 with Copier = BrowserCopier {}
 

@@ -1,4 +1,5 @@
 // Figure 5 shows all four problems at once, under whichever cures are on.
+import browser
 import ../parts/cure_switches { CureSwitches }
 import ../parts/figure { Figure }
 import ../parts/lanes { Lanes }
@@ -33,6 +34,10 @@ pub view Checkup(id: HtmlName, edit chosen: List<Cure>) {
     <Transport clock={@clock}/>
   </Figure>
 }
+
+// The tour measures these to see whether the figure fits. The classes `panel` and `panels` are also
+// named in tour.css and the project's test/tour.mjs, so rename them there too.
+pub fn panels_in(parent: Element) -> List<Element> { parent.query_selector_all(".panel") }
 
 view Panel(problem: Problem, chosen: [Cure], time: Time) {
   live scene = problem.scene()

@@ -11,11 +11,8 @@
 .stops { grid-area: 1 / 1 }
 .stop { position: relative; min-height: 75vh; font: 1.15rem/1.55 var(--font-serif) }
 .stop:last-child { min-height: 40rem }
-.stop > :is(p, h2, h3) { color: var(--aside); transition: color 0.4s }
-.current > :is(p, h2, h3) { color: var(--prose) }
-h2, h3 { margin: 0 0 0.6em; font: 700 1.9rem/1.15 var(--font-serif) }
-h3 { font-size: 1.5rem }
-p { margin: 0 0 1em }
+.stop > :global(:is(p, h2, h3)) { color: var(--aside); transition: color 0.4s }
+.current > :global(:is(p, h2, h3)) { color: var(--prose) }
 
 /* A stop takes over when its trigger is at the middle of the window, which is a little before its
    words get there. The first and last reach further, for a reader who jumps past the tour. */
@@ -46,7 +43,7 @@ p { margin: 0 0 1em }
 /* Where nothing is pinned, the passages and their figures make one column. */
 .stacked { display: block; max-width: 40rem; margin-inline: auto }
 .stacked .stop { min-height: 0; margin-top: 3rem; padding-bottom: 0.5rem }
-.stacked .stop > :is(p, h2, h3) { color: var(--prose) }
+.stacked .stop > :global(:is(p, h2, h3)) { color: var(--prose) }
 
 @media (max-width: 14rem) {
   .stacked :global(.panels) { grid-template-columns: 100% }

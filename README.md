@@ -84,7 +84,7 @@ These are proved too.
 
 - **In figures 1 to 8, a run has just the cures that were asked for** (`run_with`, `trials_with`), and the plain runs have none (`plain_run`, `plain_trials`). The runs of figures 6 and 7 have all three, with the step and the limit that they're given, and never go through anything (`Setup.run_on`, `Setup.run_at`).
 - **A picture agrees with the game.** There's one at each frame boundary, and it shows the latest state. With blending it's between the last two, as far as the game's clock has got into the next step. The last picture of a try in figure 9 is never blended, and has her where she came down. The picture for a moment is the latest one so far (`picture_at`).
-- **No update leaves Pip inside the solids,** even where two of them meet (`Scene.update`, `Scene.is_sound`). That's proved of every run that figure 9 tries (`stays_out_of_solids`), and of the other figures' scenes, with figure 3's wall anywhere on the track. It's about updates, so a blended picture may still cut a corner.
+- **No update leaves Pip inside the solids,** even where two of them meet (`Scene.update`, `Scene.keeps_pip_out_of_solids`). That's proved of every run that figure 9 tries (`stays_out_of_solids`), and of the other figures' scenes, with figure 3's wall anywhere on the track. It's about updates, so a blended picture may still cut a corner.
 - **A swept run that starts outside the solids goes through none.** That holds because each move is checked, and shortened until it's clear. The shortening always ends, and no move goes further than her speed takes her.
 - **Nothing stops her in the open.** A move is shortened only if a solid is in its way, and then it ends on a surface (`move_toward`). An update that starts and ends in the open air takes her just as far as her speeds do, until she has fallen out of the world (`Scene.update`). That she keeps her run speed in the air is only tested. So is how far she gets along a surface, as when she runs up to a wall.
 - **Figure 3's safe rate** is the lowest at which a frame, rounded up to a tenth of a millisecond, moves her no further than the wall is thick (`safe_rate`). At that rate or above, no dash goes through a wall anywhere on the track (`safe_rate_is_safe`). Below it, such a frame takes her through if it starts just short of the wall (`slower_is_luck`). That a card speaks of luck only below that rate is only tested.

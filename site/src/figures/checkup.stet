@@ -104,7 +104,11 @@ fn describe(problem: Problem, trials: [Trial]) -> Text {
 // A steady run on the designer's desk, over a bar for how far each frame moved the picture.
 view Moves(scene: Scene, run: Run, time: Time) {
   live moves = cures.drawn_moves(run)
-  live current = run.pictures.count(picture => picture.time <= time) - 2 - cures.frames_to_warm_up
+
+  // Frame i moves her from picture i to the next, so its bar is lit while that next one is showing.
+  live picture_on_screen = run.pictures.count(picture => picture.time <= time) - 1
+  live latest_frame = @picture_on_screen - 1
+  live current = @latest_frame - cures.frames_to_warm_up
 
   <svg
     class="drawing machine-desk"

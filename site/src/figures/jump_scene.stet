@@ -1,5 +1,5 @@
 // What the figures of the jump have in common.
-import ../parts/frame_strip { is_stutter }
+import ../parts/frame_strip { drawing_margin, drawing_width, is_stutter }
 import ../parts/scenery { Backdrop, Curve, Pip, SkipFlags, Solids, Trail, across, down }
 import ../rules/essay
 import ../rules/frames { Frames }
@@ -7,9 +7,9 @@ import ../rules/game_loop { Run }
 import ../rules/machines { Trial }
 import ../rules/units { Time }
 
-// The left edge and the width of these drawings, in centimeters.
-const left = -50
-const width = 820
+// The left edge and the width of these drawings, in centimeters. They line up with a FrameStrip.
+const left = -drawing_margin
+const width = drawing_width
 
 const scene = essay.jump.scene()
 const true_curve = essay.jump.true_curve()

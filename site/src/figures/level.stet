@@ -4,18 +4,22 @@ import ../parts/scenery { Backdrop, Pip, SkipFlags, Solids, Trail, across }
 import ../rules/course
 import ../rules/machines { Trial }
 import ../rules/physics { Scene }
-import ../rules/units { Time, meter }
+import ../rules/units { Time, centimeter, meter }
 
 // In centimeters.
-const level_left = -400
-const level_width = 4800
+const level_left = course.left_edge / centimeter
+const level_right = course.right_edge / centimeter
 const camera_lead = 230.0
+
+// The overview stops this far along, which is past the flag and short of the level's end.
+const overview_right = 4400
+const overview_width = overview_right - level_left
 
 // A camera shows `width` centimeters, and nothing past `limit`. The close one goes on to the end of
 // the last block, so as to have 5 m in view ahead of a Pip who's at the flag.
 table Camera | width: Int | limit: Int {
-  wide       | 1300       | level_left + level_width
-  close      | 800        | 4800
+  wide       | 1300       | overview_right
+  close      | 800        | level_right
 }
 
 // In a window with fewer pixels across than this, the wide camera's Pips are too small.
@@ -44,7 +48,7 @@ pub view Level(scene: Scene, trials: [Trial], time: Time, has_trails: Bool) {
     <Backdrop left={level_left} right={@camera.limit}/>
     <Contents scene={scene} trials={trials} time={time} has_trails={has_trails}/>
   </svg>
-  <svg class="drawing overview" viewBox="{level_left} -490 {level_width} 580" aria-hidden="true">
+  <svg class="drawing overview" viewBox="{level_left} -490 {overview_width} 580" aria-hidden="true">
     <rect class="lens" x={@left} y="-490" width={@camera.width} height="580"/>
     <Contents scene={scene} trials={trials} time={time} has_trails={has_trails}/>
   </svg>

@@ -1,5 +1,5 @@
-/* These margins put each boundary right under the place that Pip has run to by then. */
-.margins { padding: 0 calc(100% * 50 / 820) }
+/* frame_strip.stet sets both variables, and says why. */
+.margins { padding: 0 calc(100% * var(--drawing-margin) / var(--drawing-width)) }
 
 .strip {
   position: relative;

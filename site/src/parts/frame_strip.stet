@@ -3,6 +3,11 @@ import ../rules/frames { Frames }
 import ../rules/units { Time, millisecond }
 import ./words
 
+// The strip goes under a drawing from jump_scene.stet, which takes these sizes, in centimeters.
+// Between its margins is just as far as Pip runs, so each boundary is under her place at that time.
+pub const drawing_width = 820
+pub const drawing_margin = 50
+
 const key_step: Time = 10 * millisecond
 
 // The handle's knob is wider than a frame, so a press this many pixels from it still means it.
@@ -93,7 +98,11 @@ pub view FrameStrip(edit frames: Frames, on.settle, children: view()) {
     event.prevent_default()
   }
 
-  <div class="margins">
+  <div
+    class="margins"
+    style.--drawing-width="{drawing_width}"
+    style.--drawing-margin="{drawing_margin}"
+  >
     <div
       class="strip"
       class.dragging={@grab is not none}

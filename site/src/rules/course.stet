@@ -30,11 +30,15 @@ const solids: List<Solid> = [
   block(4000, 4800, -35, 120),
 ]
 
+// Where the first block begins, and where the last one ends.
+pub const left_edge: Length = solids[0].left
+pub const right_edge: Length = solids[solids.size - 1].right
+
 // One run by the designer, for the reader to watch before they play.
 pub const designers_presses: List<Time> = [1850, 3200, 4620].map(ms => ms * millisecond)
 
 pub fn scene(presses: [Time]) -> Scene {
-  claim result.is_sound()
+  claim result.keeps_pip_out_of_solids()
 
   Scene { solids, start: Point { x: 0, y: 0 }, speed: 5 * meter_per_second, presses }
 }

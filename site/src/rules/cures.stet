@@ -104,7 +104,7 @@ pub table Problem | label: Str {
 }
 
 pub fn Problem.scene(self) -> Scene {
-  claim result.is_sound()
+  claim result.keeps_pip_out_of_solids()
 
   match self {
     :jump => essay.jump.scene()

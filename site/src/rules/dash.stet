@@ -15,7 +15,7 @@ pub const track = Solid { left: -meter, right: 100 * meter, bottom: -8 * centime
 pub data Dash { speed: Int = 18, thickness: Int = 20, distance: Int = 440 }
 
 pub fn Dash.scene(self) -> Scene {
-  claim if @is_on_track() { result.is_sound() }
+  claim if @is_on_track() { result.keeps_pip_out_of_solids() }
 
   wall = Solid {
     left: @distance * centimeter,

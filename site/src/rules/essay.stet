@@ -19,7 +19,7 @@ pub const jump = Jump {
   },
 }
 
-claim jump.scene().is_sound()
+claim jump.scene().keeps_pip_out_of_solids()
 
 // How long the figures play it for.
 pub const jump_duration: Time = 1200 * millisecond

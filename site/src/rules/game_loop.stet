@@ -131,7 +131,8 @@ pub spec fn is_placed(
     and is_part_way(picture.at.y, previous.y, latest.y, clock % step, step)
 }
 
-// It's off by less than the smallest Length, and never outside the two.
+// It's off by less than the smallest Length. It's never outside the two, so blending never guesses
+// ahead of the simulation.
 spec fn is_part_way(at: Length, from: Length, to: Length, part: Time, whole: Time) -> Bool {
   -whole < (at - from) * whole - (to - from) * part < whole and min(from, to) <= at <= max(from, to)
 }
@@ -233,10 +234,6 @@ pub fn picture_of(states: [State], ledger: Ledger, is_blended: Bool) -> Picture 
 fn blend(previous: Point, latest: Point, ledger: Ledger) -> Point {
   claim is_part_way(result.x, previous.x, latest.x, ledger.carried, ledger.stepping.step)
   claim is_part_way(result.y, previous.y, latest.y, ledger.carried, ledger.stepping.step)
-
-  // Blending never guesses ahead of the simulation.
-  claim min(previous.x, latest.x) <= result.x <= max(previous.x, latest.x)
-  claim min(previous.y, latest.y) <= result.y <= max(previous.y, latest.y)
 
   Point {
     x: previous.x + (latest.x - previous.x) * ledger.carried / ledger.stepping.step,

@@ -86,7 +86,7 @@ pub fn Numbers.cap(self) -> Cap { whole(@get(:cap)) * millisecond }
 pub const far_end: Length = 100 * meter
 
 pub fn Numbers.jump(self) -> Jump {
-  claim result.scene().is_sound()
+  claim result.scene().keeps_pip_out_of_solids()
 
   (top, thickness) = (@length(:height), @length(:thickness))
 

@@ -48,8 +48,11 @@ pub data State {
 
 pub fn Scene.first_state(self) -> State { State { at: @start, speed: @speed } }
 
-// No update of such a scene leaves her inside anything that's drawn as solid.
-pub spec fn Scene.is_sound(self) -> Bool { @is_clear(@start) and is_seamless(@solids) }
+// She starts outside the solids, and they have no seam for her to slip along. So by the claims of
+// `Scene.update`, no update leaves her inside anything that's drawn as solid.
+pub spec fn Scene.keeps_pip_out_of_solids(self) -> Bool {
+  @is_clear(@start) and is_seamless(@solids)
+}
 
 // Whether a point is outside every solid, or on a surface.
 pub fn Scene.is_clear(self, point: Point) -> Bool {

@@ -12,7 +12,7 @@ pub const duration: Time = 3 * second
 pub const first_speed: Speed = 15 * meter_per_second
 
 pub fn scene(friction: Friction) -> Scene {
-  claim result.is_sound()
+  claim result.keeps_pip_out_of_solids()
 
   Scene { solids: [track], start: Point { x: 0, y: 0 }, speed: first_speed, friction }
 }

@@ -20,6 +20,16 @@ test "it opens on figure 1's jump, which either cure would save" {
   expect totals(tab)[1] == "Lands in 37 of 37 tries" and advice(tab) == "No cure is needed"
 }
 
+test "README.md's example runs as shown" {
+  tab = open_still()
+  type_all(tab, "5 6.3 9.8 450 150 20 30 120 500")
+  expect totals(tab)[..2] == ["Lands on the ledge", "Lands in 26 of 28 tries"]
+  expect choice(tab) == "Try 27 of 28: Goes through the ledge"
+  expect advice(tab) == "Ask for fixed steps or swept checks"
+  flip(tab, "#own", :sweeping)
+  expect totals(tab)[1] == "Lands in 28 of 28 tries"
+}
+
 test "the totals follow the switches, and the advice doesn't" {
   tab = open_still()
   tab.type("Longest frame", "250")
